@@ -1,0 +1,62 @@
+// The chart's disc, and the projection of the sky onto it.
+//
+// The zenith is at (0, 0), and y grows downward, as in SVG. North is at the top and east on the
+// left, as they are when the chart is held overhead. Coordinates are whole numbers, so the point
+// that's proved to be inside the rim is exactly the one that's printed.
+import extra/space
+import ./sky { Direction }
+
+pub const radius = 10_000
+
+pub type Coordinate = Int where -radius <= it <= radius
+pub type Distance = Int where 0 <= it <= radius
+
+pub type Point { pub readonly x: Coordinate, pub readonly y: Coordinate }
+  // No point is outside the horizon circle.
+  claim @x * @x + @y * @y <= radius * radius
+
+// Whether the point is less than one unit short of this distance from the center, and not past it.
+pub spec fn is_at_distance(point: Point, distance: Int) -> Bool {
+  squared = point.x * point.x + point.y * point.y
+  squared <= distance * distance and (distance == 0 or (distance - 1) * (distance - 1) < squared)
+}
+
+pub spec fn is_on_rim(point: Point) -> Bool { is_at_distance(point, radius) }
+
+// Returns the point at this distance from the center, toward an azimuth in degrees.
+pub fn polar(distance: Distance, azimuth: F64) -> Point {
+  claim is_at_distance(result, distance)
+
+  // Rounding both coordinates could put a point of the rim outside it. So only the smaller is
+  // rounded, and the larger is worked out from it exactly.
+  heading = space.direction_from_degrees(azimuth)
+  x = -heading.y
+  y = -heading.x
+  if x.abs() <= y.abs() {
+    (smaller, larger) = legs(distance, x)
+    Point { x: smaller, y: if y < 0.0 { -larger } else { larger } }
+  } else {
+    (smaller, larger) = legs(distance, y)
+    Point { x: if x < 0.0 { -larger } else { larger }, y: smaller }
+  }
+}
+
+// Returns the legs of a right triangle, first the one that's opposite the angle with this sine.
+fn legs(hypotenuse: Distance, sine: F64) -> (Coordinate, Distance) {
+  opposite = (F64(hypotenuse) * sine).round().to_int(-hypotenuse, hypotenuse)
+    else panic("a sine is from -1 to 1")
+  (opposite, (hypotenuse * hypotenuse - opposite * opposite).isqrt())
+}
+
+// How far from the center an altitude of 0 to 90 degrees is drawn. The projection is
+// stereographic, which keeps the shapes of the constellations, even near the horizon.
+pub fn distance_at(altitude: F64) -> Distance {
+  fraction = ((90.0 - altitude) / 2.0).to_radians().tan()
+  (F64(radius) * fraction).round().to_int(0, radius) else panic("the altitude is from 0 to 90")
+}
+
+pub fn project(direction: Direction) -> Point {
+  require sky.is_up(direction)
+
+  polar(distance_at(sky.altitude(direction)), sky.azimuth(direction))
+}
