@@ -1,0 +1,63 @@
+// Reads a star list. Each line has a name, a right ascension, a declination and a magnitude:
+//
+//     Rigil Kentaurus  14h39m36.5s  -60d50m02s  -0.3
+import unicode
+import ./coordinates { Declination, RightAscension }
+import ./entries { Mistake }
+import ./magnitudes { Magnitude }
+
+pub data Star {
+  name: Text,
+  right_ascension: RightAscension,
+  declination: Declination,
+  magnitude: Magnitude,
+}
+
+pub type Catalog { pub readonly stars: List<Star>, index_by_name: Map<Text, Size> }
+
+pub fn parse(text: Str) -> Catalog {
+  var stars = List<Star>(), index_by_name = Map<Text, Size>()
+  entries.each_entry(text, (line, entry) => {
+    star = parse_star(line, entry)
+    key = unicode.name_key(star.name)
+    if index_by_name.has(key) {
+      fail Mistake { line, message: "there's already a star named \"{star.name}\"" }
+    }
+
+    index_by_name[key] = stars.size
+    stars.push(star)
+  })
+
+  Catalog { stars, index_by_name }
+}
+
+// Finds a star by its name, in capitals or not.
+pub fn Catalog.find(self, name: Str) -> read Star? {
+  @stars[try @index_by_name.get(unicode.name_key(name))]
+}
+
+fn parse_star(line: Int, entry: Str) -> Star {
+  words = unicode.words(entry)
+  if words.size < 4 {
+    fail Mistake {
+      line,
+      message: "expected a name, a right ascension, a declination and a magnitude",
+    }
+  }
+
+  // A name may have several words, so the other fields are counted from the end.
+  at = words.size - 3
+  Star {
+    name: words[..at].join(" "),
+    right_ascension: coordinates.parse_right_ascension(words[at])
+      else fail bad_field(line, words[at], "a right ascension like 05h34m31.9s"),
+    declination: coordinates.parse_declination(words[at + 1])
+      else fail bad_field(line, words[at + 1], "a declination like +22d00m52s"),
+    magnitude: Magnitude.read(words[at + 2])
+      else fail bad_field(line, words[at + 2], "a magnitude in tenths like -1.5"),
+  }
+}
+
+fn bad_field(line: Int, found: Str, expected: Str) -> Mistake {
+  Mistake { line, message: "expected {expected}, but found \"{found}\"" }
+}

@@ -1,0 +1,45 @@
+import ./helpers
+
+const sample = """
+  # name            RA           Dec         magnitude
+  Sirius            06h45m08.9s  -16d42m58s  -1.5
+  Rigil \tKentaurus 14h39m36.5s  -60d50m02s  -0.3  # a double star
+  Polaris           02h31m49.1s  +89d15m51s  2
+  """
+
+test "a star list is read in order" {
+  expect parse(sample).stars == [
+    Star { name: "Sirius", right_ascension: 243_089, declination: -60_178, magnitude: -1.5 },
+    Star {
+      name: "Rigil Kentaurus",
+      right_ascension: 527_765,
+      declination: -219_002,
+      magnitude: -0.3,
+    },
+    Star { name: "Polaris", right_ascension: 91_091, declination: 321_351, magnitude: 2.0 },
+  ]
+}
+
+test "a star is found by its name, in capitals or not" {
+  list = parse(sample)
+  expect list.find("rigil KENTAURUS")?.declination == -219_002
+  expect list.find("Rigil") is none
+}
+
+expect parse("").stars.is_empty()
+
+fn mistake_in(line: Str) -> Text {
+  helpers.mistake_from(() => { _ = parse("{sample}\n{line}") })
+}
+
+test "a mistake is reported with its line" {
+  expect mistake_in("06h45m08.9s -16d42m58s -1.5")
+    == "5: expected a name, a right ascension, a declination and a magnitude"
+  expect mistake_in("A 24h00m00.0s -16d42m58s 1")
+    == `5: expected a right ascension like 05h34m31.9s, but found "24h00m00.0s"`
+  expect mistake_in("A 06h45m08.9s 16d42m58s 1")
+    == `5: expected a declination like +22d00m52s, but found "16d42m58s"`
+  expect mistake_in("A 06h45m08.9s -16d42m58s -1.46")
+    == `5: expected a magnitude in tenths like -1.5, but found "-1.46"`
+  expect mistake_in("SIRIUS 06h45m08.9s -16d42m58s 1") == `5: there's already a star named "SIRIUS"`
+}
