@@ -1,0 +1,47 @@
+import ./helpers
+
+const star_list = """
+  A           01h00m00.0s  +10d00m00s  1
+  B           02h00m00.0s  +20d00m00s  1
+  Big C       03h00m00.0s  +30d00m00s  1
+  Anti A      13h00m00.0s  -10d00m00s  1
+  Near Anti A 13h00m00.1s  -10d00m00s  1
+  North       00h00m00.0s  +90d00m00s  1
+  South       05h00m00.0s  -90d00m00s  1
+  """
+
+fn outline(text: Str) -> List<Text> {
+  parse(text, catalog.parse(star_list)).map(figure => {
+    pairs = figure.segments.map(segment => "{segment.start.name}-{segment.end.name}")
+    "{figure.name}: {pairs.join("; ")}"
+  })
+}
+
+test "a stroke joins each star to the next, and strokes with one name make one figure" {
+  expect outline("Big  Kite: A, b,Big   C  # top\nPost: B, North\n\nbig kite: B, South")
+    == ["Big Kite: A-B; B-Big C; B-South", "Post: B-North"]
+}
+
+expect outline("# no figures\n").is_empty()
+
+fn mistake_in(line: Str) -> Text {
+  helpers.mistake_from(() => { _ = outline("Kite: A, B\n{line}") })
+}
+
+test "a line of the wrong shape is a mistake" {
+  line = each("A, B", ": A, B", "Kite:", "Kite: A", "Kite: A B", "Kite: A,, B", "Kite: A, B,")
+  expect mistake_in(line) == `2: expected a name and two or more stars, like "Crux: Acrux, Gacrux"`
+}
+
+test "a star that isn't in the list is a mistake" {
+  line = each("Kite: Z, A", "Kite: A, Z, B", "Kite: A, B, Z")
+  expect mistake_in(line) == `2: the star list has no star named "Z"`
+}
+
+test "exactly opposite stars can't be joined" {
+  expect mistake_in("Axis: Anti A, A")
+    == `2: no one line joins "Anti A" and "A", which are exactly opposite`
+  expect mistake_in("Axis: North, South")
+    == `2: no one line joins "North" and "South", which are exactly opposite`
+  expect outline("Axis: A, Near Anti A") == ["Axis: A-Near Anti A"]
+}
