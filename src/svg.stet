@@ -1,0 +1,82 @@
+// Writes a chart as SVG, in dark ink on white, for printing.
+//
+// Centers and line ends are Points, which are inside the horizon. But ink has width, so everything
+// is also clipped to the horizon circle: a star that's just rising shows as part of a dot.
+import markup
+import ./chart { Chart, Dot, Outline }
+import ./coordinates
+import ./diameter { Diameter }
+import ./disc { Point, radius }
+import ./sky
+
+const rim_width = 30
+
+pub fn render(chart: Chart, size: Diameter) -> Text {
+  page: Html = """
+    <svg xmlns="http://www.w3.org/2000/svg" width="{size.text()}" height="{size.text()}" viewBox="{-radius} {-radius} {2 * radius} {2 * radius}">
+    <clipPath id="horizon"><circle r="{radius}"/></clipPath>
+    <g clip-path="url(#horizon)">
+    <circle r="{radius}" fill="white"/>
+    {guides()}
+    <g id="figures" fill="none" stroke="#5b7fb5" stroke-width="22" stroke-linecap="round" stroke-linejoin="round">
+    {chart.outlines.map(outline_markup)}</g>
+    <g id="stars" fill="black">
+    {chart.dots.map(dot_markup)}</g>
+    {rim()}
+    </g>
+    </svg>
+
+    """
+
+  page.xml()
+}
+
+// A cross at the zenith, and rings at altitudes of 30 and 60 degrees.
+fn guides() -> Html {
+  """
+    <g id="guides" fill="none" stroke="#c4c4c4" stroke-width="12">
+    <path d="M-150,0H150M0,-150V150"/>
+    <circle r="{disc.distance_at(60.0)}" stroke-dasharray="60 90"/>
+    <circle r="{disc.distance_at(30.0)}" stroke-dasharray="60 90"/>
+    </g>
+    """
+}
+
+// The horizon, with a tick at every 10 degrees of azimuth.
+fn rim() -> Html {
+  var ticks = ""
+  for azimuth in 0..360 by 10 {
+    length = if azimuth % 90 == 0 { 220 } else { 120 }
+    ticks.add(path_data([
+      disc.polar(radius, F64(azimuth)),
+      disc.polar(radius - length, F64(azimuth)),
+    ]))
+  }
+
+  """
+    <g id="rim" fill="none" stroke="black">
+    <circle r="{radius - rim_width / 2}" stroke-width="{rim_width}"/>
+    <path d="{ticks}" stroke-width="16"/>
+    </g>
+    """
+}
+
+fn outline_markup(outline: Outline) -> Html {
+  "<path d=\"{outline.paths.map(path => path_data(path)).join("")}\"><title>{outline.name}</title></path>\n"
+}
+
+fn path_data(path: [Point]) -> Text { "M" + path.map(point => "{point.x},{point.y}").join("L") }
+
+// A browser shows the title when the pointer rests on the dot.
+fn dot_markup(dot: Dot) -> Html {
+  "<circle cx=\"{dot.center.x}\" cy=\"{dot.center.y}\" r=\"{dot.radius}\"><title>{description(dot)}</title></circle>\n"
+}
+
+fn description(dot: Dot) -> Text {
+  right_ascension = coordinates.right_ascension_text(dot.star.right_ascension)
+  declination = coordinates.declination_text(dot.star.declination)
+  altitude = sky.altitude(dot.direction).round_to(1).to_fixed(1)
+  azimuth = sky.azimuth(dot.direction).round_to(1).floor_mod(360.0).to_fixed(1)
+  "{dot.star.name}: {right_ascension} {declination}, magnitude {dot.star.magnitude}, "
+    + "altitude {altitude}°, azimuth {azimuth}°"
+}

@@ -1,0 +1,34 @@
+import ./catalog
+import ./figures
+import ./helpers { utc }
+
+// From the north pole at J2000, altitude is declination. Sidereal time is then 18h41m50.5s, so that
+// right ascension is due south.
+fn from_the_pole(star_list: Str, figure_list: Str = "") -> Text {
+  observer = sky.Observer { latitude: 90.0, longitude: 0.0, time: utc("2000-01-01T12:00:00Z") }
+  list = catalog.parse(star_list)
+  render(chart.new(observer, list.stars, figures.parse(figure_list, list), none), diameter.standard)
+}
+
+test "a star is a dot, with its coordinates as they were written" {
+  expect from_the_pole("South 18h41m50.5s +30d00m00s 2.0").contains(
+    `<circle cx="0" cy="5774" r="92"><title>South: 18h41m50.5s +30d00m00s, magnitude 2.0, `
+      + "altitude 30.0°, azimuth 180.0°</title></circle>"
+  )
+}
+
+test "an azimuth just short of north is shown as 0" {
+  expect from_the_pole("North 06h41m51.0s +30d00m00s 2.0").contains("azimuth 0.0°")
+}
+
+test "a line to a star that has set ends on the rim" {
+  page =
+    from_the_pole("Up 12h41m50.5s +01d00m00s 1\nDown 12h41m50.5s -20d00m00s 1", "Post: Up, Down")
+  expect page.contains(`<path d="M9827,0L10000,0"><title>Post</title></path>`)
+  expect not page.contains("Down")
+}
+
+test "a name can't break the markup" {
+  page = from_the_pole("<b>&\u{1} 00h00m00.0s +45d00m00s 1")
+  expect page.contains("<title>&lt;b&gt;&amp;\u{fffd}: ")
+}
