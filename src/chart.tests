@@ -68,3 +68,18 @@ test "a segment between nearly opposite stars can be drawn" (
     }
   }
 }
+
+const sample_stars: Str = embed "../samples/stars.txt"
+const sample_figures: Str = embed "../samples/figures.txt"
+
+test "the two poles share the sample sky between them" {
+  list = catalog.parse(sample_stars)
+  stick_figures = figures.parse(sample_figures, list)
+  time = utc("2027-01-07T21:00:00Z")
+  north = new(Observer { latitude: 90.0, longitude: 0.0, time }, list.stars, stick_figures, none)
+  south = new(Observer { latitude: -90.0, longitude: 0.0, time }, list.stars, stick_figures, none)
+  expect (north.star_names() + south.star_names()).sorted()
+    == list.stars.map(star => star.name).sorted()
+  in_both = north.outlines.filter(a => south.outlines.any(b => a.name == b.name))
+  expect in_both.map(outline => outline.name) == ["Aquila", "Ophiuchus", "Orion", "Virgo"]
+}
