@@ -2,11 +2,11 @@
 import ./catalog { Star }
 import ./disc { Point }
 import ./figures { Figure }
-import ./magnitudes { Magnitude }
+import ./magnitudes { DotRadius, Magnitude }
 import ./segments
 import ./sky { Direction, Observer, Sky }
 
-pub data Dot { star: Star, direction: Direction, center: Point, radius: Int }
+pub data Dot { star: Star, direction: Direction, center: Point, radius: DotRadius }
 
 // The part of a figure that's above the horizon, with a path for each segment that shows.
 pub data Outline { name: Text, paths: List<List<Point>> }

@@ -12,7 +12,7 @@ fn from_the_pole(star_list: Str, figure_list: Str = "") -> Text {
 
 test "a star is a dot, with its coordinates as they were written" {
   expect from_the_pole("South 18h41m50.5s +30d00m00s 2.0").contains(
-    `<circle cx="0" cy="5774" r="92"><title>South: 18h41m50.5s +30d00m00s, magnitude 2.0, `
+    `<circle cx="0" cy="5774" r="67.4"><title>South: 18h41m50.5s +30d00m00s, magnitude 2.0, `
       + "altitude 30.0°, azimuth 180.0°</title></circle>"
   )
 }
