@@ -7,6 +7,7 @@ import ./chart { Chart, Dot, Outline }
 import ./coordinates
 import ./diameter { Diameter }
 import ./disc { Point, radius }
+import ./labels { Label, Style }
 import ./sky
 
 const rim_width = 30
@@ -14,10 +15,13 @@ const rim_width = 30
 pub fn render(chart: Chart, size: Diameter) -> Text {
   page: Html = """
     <svg xmlns="http://www.w3.org/2000/svg" width="{size.text()}" height="{size.text()}" viewBox="{-radius} {-radius} {2 * radius} {2 * radius}">
+    <title>The sky from {labels.site_text(chart.observer)} at {labels.time_text(chart.observer.time)}</title>
     <clipPath id="horizon"><circle r="{radius}"/></clipPath>
     <g clip-path="url(#horizon)">
     <circle r="{radius}" fill="white"/>
     {guides()}
+    <g id="labels" font-family="Helvetica, Arial, sans-serif" text-anchor="middle">
+    {labels.for_chart(chart).map(label_markup)}</g>
     <g id="figures" fill="none" stroke="#5b7fb5" stroke-width="22" stroke-linecap="round" stroke-linejoin="round">
     {chart.outlines.map(outline_markup)}</g>
     <g id="stars" fill="black">
@@ -59,6 +63,18 @@ fn rim() -> Html {
     <path d="{ticks}" stroke-width="16"/>
     </g>
     """
+}
+
+table ink(style: Style) -> Str {
+  :cardinal => "black"
+  :caption  => "#444444"
+}
+
+fn label_markup(label: Label) -> Html {
+  // Not every printer knows dominant-baseline, so this centers the capitals by their usual height.
+  size = label.style.font_size
+  baseline = label.y + size * 36 / 100
+  "<text x=\"{label.x}\" y=\"{baseline}\" font-size=\"{size}\" fill=\"{ink(label.style)}\">{label.text}</text>\n"
 }
 
 fn outline_markup(outline: Outline) -> Html {

@@ -32,3 +32,9 @@ test "a name can't break the markup" {
   page = from_the_pole("<b>&\u{1} 00h00m00.0s +45d00m00s 1")
   expect page.contains("<title>&lt;b&gt;&amp;\u{fffd}: ")
 }
+
+test "the page is titled with its site and time, and lettered" {
+  page = from_the_pole("")
+  expect page.contains("<title>The sky from 90°N 0°E at 2000-01-01 12:00:00 UTC</title>")
+  expect page.contains(`<text x="-9400" y="187" font-size="520" fill="black">E</text>`)
+}
