@@ -1,11 +1,16 @@
 // The lettering on a chart. Like everything else, it's inside the horizon.
-import ./chart { Chart }
+import unicode
+import ./chart { Chart, Dot, Outline }
 import ./disc
+import ./layout { Area, Layout }
+import ./magnitudes { Magnitude }
 import ./sky { Observer }
 
 pub table Style | font_size: Int {
   cardinal      | 520
   caption       | 230
+  figure_name   | 220
+  star_name     | 190
 }
 
 // x and y are the middle of the text.
@@ -22,7 +27,86 @@ const cardinal_distance = 9400
 const caption_distance = 8600
 const caption_spacing = 320
 
-pub fn for_chart(chart: Chart) -> List<Label> { cardinal_points() + caption(chart) }
+// The first-magnitude stars are named.
+const faintest_named: Magnitude = 1.5
+
+// A name may be printed under fainter dots than this, or a deep chart would have no room for any.
+const faintest_avoided: Magnitude = 4.5
+
+pub fn for_chart(chart: Chart) -> List<Label> {
+  var placed = cardinal_points() + caption(chart), page = Layout.new()
+  for label in placed { page.ink(label.area()) }
+  for dot in chart.dots {
+    if dot.star.magnitude <= faintest_avoided { page.ink(dot_area(dot)) }
+  }
+
+  for outline in chart.outlines {
+    for path in outline.paths { page.ink_path(path) }
+  }
+
+  // Stars choose first, from the brightest, since a figure's name has more places to go.
+  named = chart.dots.filter(dot => dot.star.magnitude <= faintest_named)
+  for dot in named.sorted_by(dot => dot.star.magnitude) {
+    place_first(places_beside(dot), edit page, edit placed)
+  }
+
+  for outline in chart.outlines { place_first(places_within(outline), edit page, edit placed) }
+
+  placed
+}
+
+// A name with no clear place is left out.
+fn place_first(choices: [Label], edit page: Layout, edit placed: List<Label>) {
+  label = choices.first_where(choice => page.is_clear(choice.area())) else return
+  page.ink(label.area())
+  placed.push(label)
+}
+
+// The reader's font isn't known, so this allows for a wide one.
+fn Label.area(self) -> Area {
+  width = unicode.display_width(@text) * @style.font_size * 6 / 10
+  Area { x: @x, y: @y, half_width: width / 2 + 20, half_height: @style.font_size * 6 / 10 }
+}
+
+fn dot_area(dot: Dot) -> Area {
+  radius = dot.radius.to_int(:up)
+  Area { x: dot.center.x, y: dot.center.y, half_width: radius, half_height: radius }
+}
+
+// To the right and the left of the dot, then below and above, and then at its corners.
+const sides = [(1, 0), (-1, 0), (0, 1), (0, -1), (1, 1), (-1, 1), (1, -1), (-1, -1)]
+
+fn places_beside(dot: Dot) -> List<Label> {
+  label = Label { text: dot.star.name, style: :star_name, x: dot.center.x, y: dot.center.y }
+  across = dot_area(dot).half_width + layout.cell_size + label.area().half_width
+  down = dot_area(dot).half_height + layout.cell_size + label.area().half_height
+  sides.map(((right, below)) => Label {
+    ..label,
+    x: label.x + right * across,
+    y: label.y + below * down,
+  })
+}
+
+// In the middle of what shows of the figure, and then on wider and wider rings around that.
+fn places_within(outline: Outline) -> List<Label> {
+  points = outline.paths.flat_map(path => path)
+  x = points.sum(point => point.x) / points.size
+  y = points.sum(point => point.y) / points.size
+  var places: List<Label> = [Label { text: outline.name, style: :figure_name, x, y }]
+  for distance in 100..=1200 by 100 {
+    for azimuth in 0..360 by 30 {
+      offset = disc.polar(distance, F64(azimuth))
+      places.push(Label {
+        text: outline.name,
+        style: :figure_name,
+        x: x + offset.x,
+        y: y + offset.y,
+      })
+    }
+  }
+
+  places
+}
 
 fn cardinal_points() -> List<Label> {
   Cardinal.all.map(cardinal => {

@@ -1,5 +1,6 @@
+import ./catalog
+import ./figures
 import ./helpers { utc }
-import ./magnitudes { Magnitude }
 
 fn lettering(latitude: sky.Latitude, longitude: sky.Longitude, faintest: Magnitude?) -> List<Text> {
   observer = Observer { latitude, longitude, time: utc("2027-01-07T21:00:00Z") }
@@ -20,4 +21,41 @@ test "an empty sky has its cardinal points and a caption" {
 test "a southern chart has its caption in the south, with any faintest magnitude" {
   expect lettering(-30.0, 150.0, 4.5)[4..]
     == ["0,8440 2027-01-07 21:00:00 UTC", "0,8760 30°S 150°E, to magnitude 4.5"]
+}
+
+const sample_stars: Str = embed "../samples/stars.txt"
+const sample_figures: Str = embed "../samples/figures.txt"
+
+fn sample_chart(latitude: sky.Latitude, longitude: sky.Longitude) -> Chart {
+  list = catalog.parse(sample_stars)
+  observer = Observer { latitude, longitude, time: utc("2027-01-07T21:00:00Z") }
+  chart.new(observer, list.stars, figures.parse(sample_figures, list), none)
+}
+
+test "the figures and the brightest stars that are up are named" {
+  names = for_chart(sample_chart(51.48, 0.0)).map(label => label.text)
+  expect ["Orion", "Ursa Major", "Sirius", "Capella"].all(name => names.has(name))
+  expect not ["Scorpius", "Antares", "Bellatrix"].any(name => names.has(name))
+}
+
+fn overlap(a: Area, b: Area) -> Bool {
+  (a.x - b.x).abs() < a.half_width + b.half_width
+    and (a.y - b.y).abs() < a.half_height + b.half_height
+}
+
+test "no label crosses the rim or another label" {
+  drawn = sample_chart(each(-90.0, -33.9, 0.0, 51.48), each(-180.0, -60.0, 0.0, 90.0))
+  areas = for_chart(drawn).map(label => label.area())
+  for i, area in areas {
+    expect F64(area.x.abs() + area.half_width).hypot(F64(area.y.abs() + area.half_height))
+      < 10_000.0
+    expect not areas[..i].any(earlier => overlap(earlier, area))
+  }
+}
+
+test "a name that's too long for the chart is left out, but its star isn't" {
+  list = catalog.parse("{"x".repeat(500)} 00h00m00.0s +80d00m00s 0")
+  observer = Observer { latitude: 90.0, longitude: 0.0, time: utc("2027-01-07T21:00:00Z") }
+  drawn = chart.new(observer, list.stars, [], none)
+  expect drawn.dots.size == 1 and not for_chart(drawn).any(label => label.style is :star_name)
 }

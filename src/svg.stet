@@ -66,8 +66,10 @@ fn rim() -> Html {
 }
 
 table ink(style: Style) -> Str {
-  :cardinal => "black"
-  :caption  => "#444444"
+  :cardinal    => "black"
+  :caption     => "#444444"
+  :figure_name => "#3c62a0"
+  :star_name   => "#444444"
 }
 
 fn label_markup(label: Label) -> Html {

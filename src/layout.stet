@@ -1,0 +1,58 @@
+// Keeps track of which parts of the disc are inked, so that a name can find a clear place.
+import ./disc { Point }
+
+pub data Area { x: Int, y: Int, half_width: Size, half_height: Size }
+
+// The disc is divided into square cells, so a search takes no longer on a crowded chart.
+pub const cell_size = 40
+const cells_across = 2 * disc.radius / cell_size + 1
+
+// Names keep inside the ticks on the rim.
+const usable_radius = disc.radius - 250
+
+pub type Layout { is_inked: List<Bool> }
+
+pub fn Layout.new() -> Layout {
+  Layout { is_inked: List.filled(cells_across * cells_across, false) }
+}
+
+pub fn Layout.ink(edit self, area: Area) {
+  for row in cell_at(area.y - area.half_height)..=cell_at(area.y + area.half_height) {
+    for column in cell_at(area.x - area.half_width)..=cell_at(area.x + area.half_width) {
+      @is_inked[row * cells_across + column] = true
+    }
+  }
+}
+
+pub fn Layout.ink_path(edit self, path: [Point]) {
+  for i in 1..path.size {
+    start = path[i - 1]
+    across = path[i].x - start.x
+    down = path[i].y - start.y
+    steps = max(across.abs(), down.abs()) / cell_size + 1
+    for step in 0..=steps {
+      x = start.x + across * step / steps
+      y = start.y + down * step / steps
+      @ink(Area { x, y, half_width: 0, half_height: 0 })
+    }
+  }
+}
+
+// Whether the area is inside the rim, and has no ink in it.
+pub fn Layout.is_clear(self, area: Area) -> Bool {
+  far_x = area.x.abs() + area.half_width
+  far_y = area.y.abs() + area.half_height
+  if F64(far_x).hypot(F64(far_y)) > F64(usable_radius) { return false }
+  for row in cell_at(area.y - area.half_height)..=cell_at(area.y + area.half_height) {
+    for column in cell_at(area.x - area.half_width)..=cell_at(area.x + area.half_width) {
+      if @is_inked[row * cells_across + column] { return false }
+    }
+  }
+
+  true
+}
+
+// A dot on the rim may reach past the edge of the grid, and is clipped there, as it is on the page.
+fn cell_at(coordinate: Int) -> Int {
+  (coordinate.clamp(-disc.radius, disc.radius) + disc.radius) / cell_size
+}

@@ -1,0 +1,21 @@
+fn square(x: Int, y: Int) -> Area { Area { x, y, half_width: 100, half_height: 100 } }
+
+test "an area is clear only if all its corners are inside the rim" {
+  expect Layout.new().is_clear(square(6700, -6700))
+  expect not Layout.new().is_clear(square(6850, -6850))
+}
+
+test "ink blocks the areas that it overlaps, and no others" {
+  var layout = Layout.new()
+  layout.ink(square(0, 0))
+  layout.ink(square(10_000, 0))
+  expect not layout.is_clear(square(190, -190))
+  expect layout.is_clear(square(250, 0))
+}
+
+test "a line is inked between its points" {
+  var layout = Layout.new()
+  layout.ink_path([disc.polar(5000, 0.0), disc.polar(5000, 90.0)])
+  expect not layout.is_clear(square(-2500, -2500))
+  expect layout.is_clear(square(-2500, -2000))
+}
