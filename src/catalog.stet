@@ -15,9 +15,9 @@ pub data Star {
 
 pub type Catalog { pub readonly stars: List<Star>, index_by_name: Map<Text, Size> }
 
-pub fn parse(text: Str) -> Catalog {
+pub fn parse(contents: [u8]) -> Catalog {
   var stars = List<Star>(), index_by_name = Map<Text, Size>()
-  entries.each_entry(text, (line, entry) => {
+  entries.each_entry(contents, (line, entry) => {
     star = parse_star(line, entry)
     key = unicode.name_key(star.name)
     if index_by_name.has(key) {
@@ -47,6 +47,12 @@ fn parse_star(line: Int, entry: Str) -> Star {
 
   // A name may have several words, so the other fields are counted from the end.
   at = words.size - 3
+
+  // If two lines were run together, the first star would be lost in the second one's name.
+  if words[..at].any(word => coordinates.parse_right_ascension(word) is not none) {
+    fail Mistake { line, message: "expected one star, with only three fields after its name" }
+  }
+
   Star {
     name: words[..at].join(" "),
     right_ascension: coordinates.parse_right_ascension(words[at])

@@ -43,3 +43,8 @@ test "a mistake is reported with its line" {
     == `5: expected a magnitude in tenths like -1.5, but found "-1.46"`
   expect mistake_in("SIRIUS 06h45m08.9s -16d42m58s 1") == `5: there's already a star named "SIRIUS"`
 }
+
+test "two stars on one line are a mistake" {
+  expect mistake_in("A 06h45m08.9s -16d42m58s 1.5B 07h45m08.9s -16d42m58s 1.5")
+    == "5: expected one star, with only three fields after its name"
+}

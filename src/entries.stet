@@ -4,11 +4,16 @@ import unicode
 // Lines are counted from 1.
 pub data Mistake { line: Int, message: Text }
 
+const byte_order_mark = "\u{feff}"
+
 // Calls `handle` with the number and the text of each line that has more than a comment.
-pub fn each_entry(text: Str, handle: fn(Int, Str) fails Mistake) {
-  for index, line in text.lines() {
-    entry = unicode.trim(line.cut('#').0)
-    if not entry.is_empty() { handle(index + 1, entry) }
+pub fn each_entry(contents: [u8], handle: fn(Int, Str) fails Mistake) {
+  var line = 0
+  for bytes in (contents.strip_prefix(byte_order_mark) else contents).split('\n') {
+    line += 1
+    text = bytes.utf8() else fail Mistake { line, message: "the line isn't UTF-8" }
+    entry = unicode.trim(text.cut('#').0)
+    if not entry.is_empty() { handle(line, entry) }
   }
 }
 
@@ -22,6 +27,11 @@ test "comments, blank lines and a byte-order mark are skipped, and lines keep th
     (line, entry) => found.push("{line} {entry}"),
   )
   expect found == ["2 a b", "5 d"]
+}
+
+test "a line in another encoding is a mistake" {
+  latin_1: [u8] = ['a', '\n', 'B', 'o', 0xf6, 't', 'e', 's']
+  expect each_entry(latin_1, (_, _) => {}) fails Mistake { line: 2, .. }
 }
 
 expect tidy_name(" Alpha \t UMa ") == "Alpha UMa"

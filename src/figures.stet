@@ -12,9 +12,9 @@ pub data Segment { start: Star, end: Star } where not are_opposite(start, end)
 pub data Figure { name: Text, segments: List<Segment> = [] }
 
 // Returns the figures in the order that they're first named.
-pub fn parse(text: Str, stars: Catalog) -> List<Figure> {
+pub fn parse(contents: [u8], stars: Catalog) -> List<Figure> {
   var by_name = Map<Text, Figure>()
-  entries.each_entry(text, (line, entry) => {
+  entries.each_entry(contents, (line, entry) => {
     (heading, rest) = entry.cut(':')
     name = entries.tidy_name(heading)
     stroke = rest else fail Mistake { line, message: expected_shape }

@@ -46,14 +46,14 @@ fn cannot_write(error: io.Error) -> Failure {
   Failure { exit_code: 3, message: "couldn't write the chart: {error}" }
 }
 
-fn read_input(path: Path, out: Path?) -> Text {
+fn read_input(path: Path, out: Path?) -> List<u8> {
   {
-    text = io.read_text(path)
+    contents = io.read(path)
     if out is some(saved) and io.is_same_file(path, saved) {
       fail cannot_start("--out would overwrite one of the inputs")
     }
 
-    text
+    contents
   } catch io.Error(error) {
     fail cannot_start("{error}")
   }
@@ -61,10 +61,10 @@ fn read_input(path: Path, out: Path?) -> Text {
 
 fn run(options: Options) {
   out = options.out?.path()
-  star_text = read_input(options.stars.path(), out)
-  figure_text = read_input(options.figures.path(), out)
-  list = catalog.parse(star_text) catch e { fail mistake_in(options.stars, e) }
-  stick_figures = figures.parse(figure_text, list) catch e { fail mistake_in(options.figures, e) }
+  star_file = read_input(options.stars.path(), out)
+  figure_file = read_input(options.figures.path(), out)
+  list = catalog.parse(star_file) catch e { fail mistake_in(options.stars, e) }
+  stick_figures = figures.parse(figure_file, list) catch e { fail mistake_in(options.figures, e) }
 
   observer = Observer {
     latitude: options.latitude,
