@@ -15,3 +15,23 @@
    printing that number gives back the same text.
 5. A fainter star never has a larger dot.
 6. A mistake in my files is reported with its line, and never gives me a chart with parts missing.
+
+## Other rules
+- Altitudes are geometric. Refraction, proper motion, nutation and aberration are left out. Any date
+  is accepted, but a chart for thousands of years from now is only a rough one.
+- The projection is stereographic. Dashed rings mark altitudes of 30° and 60°, a cross the zenith,
+  and ticks every 10° of azimuth.
+- A star exactly on the horizon is up. A dot that would reach past the rim is clipped there.
+- A segment is the shorter arc of a great circle. Joining two exactly opposite stars is a mistake.
+- `--faintest` keeps stars of exactly that magnitude, and never removes a line.
+- Dots stop growing at magnitude -5, and stop shrinking at 8.
+- `--size` scales the whole picture, with its dots and letters. A bare number is in pixels.
+- Names may have spaces, and match in capitals or not. Two stars can't share a name, and a star with
+  a comma in its name can't be in a figure.
+- A magnitude in hundredths, such as -1.46, is refused and not rounded.
+- Only the first mistake in the files is reported. Either file may be empty.
+- Figures, and stars of magnitude 1.5 or brighter, are named where there's room. A name keeps clear
+  of the rim, other lettering, lines, and dots of magnitude 4.5 or brighter, or else is left out.
+- The caption is by the N on a chart for the equator or north of it, and otherwise by the S.
+- In a browser, pointing at a dot shows its star's coordinates, magnitude, altitude and azimuth.
+- `--out` may not name an input.
