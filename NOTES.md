@@ -17,8 +17,8 @@
 6. A mistake in my files is reported with its line, and never gives me a chart with parts missing.
 
 ## Other rules
-- Altitudes are geometric. Refraction, proper motion, nutation and aberration are left out. Any date
-  is accepted, but a chart for thousands of years from now is only a rough one.
+- Altitudes are geometric. Refraction, proper motion, nutation and aberration are left out, so a
+  chart for thousands of years from now is only a rough one.
 - The projection is stereographic. Dashed rings mark altitudes of 30° and 60°, a cross the zenith,
   and ticks every 10° of azimuth.
 - A star exactly on the horizon is up. A dot that would reach past the rim is clipped there.
