@@ -28,6 +28,21 @@ test "a line to a star that has set ends on the rim" {
   expect not page.contains("Down")
 }
 
+test "each segment that shows is a stroke of its own, with the points between its ends" {
+  star_list = """
+    East High 00h41m50.5s +04d00m00s 1
+    East Low  00h41m50.5s -20d00m00s 1
+    West Low  12h41m50.5s -20d00m00s 1
+    West High 12h41m50.5s +01d00m00s 1
+    West Top  12h41m50.5s +03d00m00s 1
+    """
+  page = from_the_pole(star_list, "Dip: East High, East Low, West Low, West High, West Top")
+
+  // An altitude is drawn at 10,000 tan(45° - altitude / 2) from the center.
+  strokes = ["M-9325,0L-9545,0L-9770,0L-10000,0", "M10000,0L9827,0", "M9827,0L9657,0L9490,0"]
+  expect page.contains("<path d=\"{strokes.join("")}\"><title>Dip</title></path>")
+}
+
 test "a name can't break the markup" {
   page = from_the_pole("<b>&\u{1} 00h00m00.0s +45d00m00s 1")
   expect page.contains("<title>&lt;b&gt;&amp;\u{fffd}: ")
