@@ -12,8 +12,12 @@ import ./sky
 
 const rim_width = 30
 
-pub fn render(chart: Chart, size: Diameter) -> Text {
-  page: Html = """
+pub fn render(chart: Chart, size: Diameter) -> Text { page(chart, size).xml() }
+
+fn page(chart: Chart, size: Diameter) -> Html {
+  claim result.text().bytes.contains(sky_markup(chart).text().bytes)
+
+  """
     <svg xmlns="http://www.w3.org/2000/svg" width="{size.text()}" height="{size.text()}" viewBox="{-radius} {-radius} {2 * radius} {2 * radius}">
     <title>The sky from {labels.site_text(chart.observer)} at {labels.time_text(chart.observer.time)}</title>
     <clipPath id="horizon"><circle r="{radius}"/></clipPath>
@@ -22,17 +26,25 @@ pub fn render(chart: Chart, size: Diameter) -> Text {
     {guides()}
     <g id="labels" font-family="Helvetica, Arial, sans-serif" text-anchor="middle">
     {labels.for_chart(chart).map(label_markup)}</g>
-    <g id="figures" fill="none" stroke="#5b7fb5" stroke-width="22" stroke-linecap="round" stroke-linejoin="round">
-    {chart.outlines.map(outline_markup)}</g>
-    <g id="stars" fill="black">
-    {chart.dots.map(dot_markup)}</g>
+    {sky_markup(chart)}
     {rim()}
     </g>
     </svg>
 
     """
+}
 
-  page.xml()
+fn sky_markup(chart: Chart) -> Html {
+  // Each of the chart's outlines and dots has its element.
+  claim result.text().bytes.contains(outlines_markup(chart.outlines).text().bytes)
+  claim result.text().bytes.contains(dots_markup(chart.dots).text().bytes)
+
+  """
+    <g id="figures" fill="none" stroke="#5b7fb5" stroke-width="22" stroke-linecap="round" stroke-linejoin="round">
+    {outlines_markup(chart.outlines)}</g>
+    <g id="stars" fill="black">
+    {dots_markup(chart.dots)}</g>
+    """
 }
 
 // A cross at the zenith, and rings at altitudes of 30 and 60 degrees.
@@ -51,7 +63,7 @@ fn rim() -> Html {
   var ticks = ""
   for azimuth in 0..360 by 10 {
     length = if azimuth % 90 == 0 { 220 } else { 120 }
-    ticks.add(path_data([
+    ticks.add(stroke_data([
       disc.polar(radius, F64(azimuth)),
       disc.polar(radius - length, F64(azimuth)),
     ]))
@@ -79,14 +91,74 @@ fn label_markup(label: Label) -> Html {
   "<text x=\"{label.x}\" y=\"{baseline}\" font-size=\"{size}\" fill=\"{ink(label.style)}\">{label.text}</text>\n"
 }
 
-fn outline_markup(outline: Outline) -> Html {
-  "<path d=\"{outline.paths.map(path => path_data(path)).join("")}\"><title>{outline.name}</title></path>\n"
+// The pen is lifted to the path's first point, and draws a line to each of the others in turn.
+spec fn stroke(path: [Point]) -> [u8] {
+  last = path.last() else return []
+  command = if path.size == 1 { "M" } else { "L" }
+  stroke(path[..path.size - 1]) + "{command}{last.x},{last.y}".bytes
 }
 
-fn path_data(path: [Point]) -> Text { "M" + path.map(point => "{point.x},{point.y}").join("L") }
+spec fn outline_element(outline: Outline) -> [u8] {
+  strokes = outline.paths.flat_map(path => stroke(path))
+  title = outline.name.bytes.html_escaped()
+  `<path d="`.bytes + strokes + `"><title>`.bytes + title + "</title></path>\n".bytes
+}
+
+fn outlines_markup(outlines: [Outline]) -> Html {
+  claim result.text().bytes == outlines.flat_map(outline => outline_element(outline))
+
+  var elements: Html = ""
+  for outline in outlines { elements.add(outline_markup(outline)) }
+  elements
+}
+
+fn outline_markup(outline: Outline) -> Html {
+  claim result.text().bytes == outline_element(outline)
+
+  "<path d=\"{path_data(outline.paths)}\"><title>{outline.name}</title></path>\n"
+}
+
+fn path_data(paths: [List<Point>]) -> Text {
+  claim result.bytes == paths.flat_map(path => stroke(path))
+  claim needs_no_escapes(result)
+
+  var data = ""
+  for path in paths { data.add(stroke_data(path)) }
+  data
+}
+
+fn stroke_data(path: [Point]) -> Text {
+  claim result.bytes == stroke(path)
+  claim needs_no_escapes(result)
+
+  var data = ""
+  for at, point in path {
+    invariant data.bytes == stroke(path[..at])
+
+    data.add(if at == 0 { "M" } else { "L" })
+    data.add("{point.x},{point.y}")
+  }
+
+  data
+}
+
+spec fn needs_no_escapes(data: [u8]) -> Bool {
+  every byte in data { byte is '0'..='9' | '-' | ',' | 'M' | 'L' }
+}
+
+fn dots_markup(dots: [Dot]) -> Html {
+  claim result.text().bytes == dots.flat_map(dot => dot_markup(dot).text().bytes)
+
+  var elements: Html = ""
+  for dot in dots { elements.add(dot_markup(dot)) }
+  elements
+}
 
 // A browser shows the title when the pointer rests on the dot.
 fn dot_markup(dot: Dot) -> Html {
+  claim result.text()
+    .starts_with("<circle cx=\"{dot.center.x}\" cy=\"{dot.center.y}\" r=\"{dot.radius}\"><title>")
+
   "<circle cx=\"{dot.center.x}\" cy=\"{dot.center.y}\" r=\"{dot.radius}\"><title>{description(dot)}</title></circle>\n"
 }
 

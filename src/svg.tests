@@ -53,3 +53,40 @@ test "the page is titled with its site and time, and lettered" {
   expect page.contains("<title>The sky from 90°N 0°E at 2000-01-01 12:00:00 UTC</title>")
   expect page.contains(`<text x="-9400" y="187" font-size="520" fill="black">E</text>`)
 }
+
+// The proofs are about the dots' and lines' own elements. What's around those decides whether they
+// can be seen, and where.
+test "the whole disc is in view, and nothing moves, hides or unclips what's drawn on it" {
+  lines = from_the_pole("").lines().filter(line => not line.starts_with("<text "))
+  expect lines.filter(line => not line.starts_with(first_tick)).join("\n") == """
+    <svg xmlns="http://www.w3.org/2000/svg" width="180mm" height="180mm" viewBox="-10000 -10000 20000 20000">
+    <title>The sky from 90°N 0°E at 2000-01-01 12:00:00 UTC</title>
+    <clipPath id="horizon"><circle r="10000"/></clipPath>
+    <g clip-path="url(#horizon)">
+    <circle r="10000" fill="white"/>
+    <g id="guides" fill="none" stroke="#c4c4c4" stroke-width="12">
+    <path d="M-150,0H150M0,-150V150"/>
+    <circle r="2679" stroke-dasharray="60 90"/>
+    <circle r="5774" stroke-dasharray="60 90"/>
+    </g>
+    <g id="labels" font-family="Helvetica, Arial, sans-serif" text-anchor="middle">
+    </g>
+    <g id="figures" fill="none" stroke="#5b7fb5" stroke-width="22" stroke-linecap="round" stroke-linejoin="round">
+    </g>
+    <g id="stars" fill="black">
+    </g>
+    <g id="rim" fill="none" stroke="black">
+    <circle r="9985" stroke-width="30"/>
+    </g>
+    </g>
+    </svg>
+    """
+}
+
+const first_tick = `<path d="M0,-10000L0,-9780`
+
+test "the rim has a tick at every 10 degrees" {
+  ticks = from_the_pole("").lines().filter(line => line.starts_with(first_tick)).join("")
+  expect ticks.count("M") == 36
+  expect ticks.contains("M-5000,-8660L-4940,-8556M") and ticks.contains("M-10000,0L-9780,0M")
+}
