@@ -59,7 +59,42 @@ fn read_input(path: Path, out: Path?) -> List<u8> {
   }
 }
 
+fn write_chart(page: Str, out: Path?) {
+  io.save_or_print(out, add => add(page)) catch e { fail cannot_write(e) }
+}
+
+spec fn requested_observer(options: Options) -> Observer {
+  Observer { latitude: options.latitude, longitude: options.longitude, time: options.time }
+}
+
 fn run(options: Options) {
+  // Each file is parsed whole, and the figures are joined to the stars that were read.
+  claim before catalog.parse(contents) {
+    any io.read(path, _) returned bytes { path == options.stars.path() and bytes == contents }
+  }
+
+  claim before figures.parse(contents, stars) {
+    any io.read(path, _) returned bytes { path == options.figures.path() and bytes == contents }
+      and any catalog.parse(_) returned list { identical(list, stars) }
+  }
+
+  // A chart is only drawn if neither file has a mistake, and it's the one that was asked for.
+  claim before svg.render(drawn, size) {
+    size == options.size and any catalog.parse(_) returned list {
+      any figures.parse(_, _) returned stick_figures {
+        chart.shows(drawn, requested_observer(options), list.stars, stick_figures, options.faintest)
+      }
+    }
+  }
+
+  // That chart is what's written, and no file is changed in any other way.
+  claim before write_chart(text, _) {
+    any svg.render(_, _) returned page { page == text }
+  }
+
+  claim if succeeds { write_chart returned _ }
+  claim never uses files except [files.read, write_chart]
+
   out = options.out?.path()
   star_file = read_input(options.stars.path(), out)
   figure_file = read_input(options.figures.path(), out)
@@ -73,7 +108,7 @@ fn run(options: Options) {
   }
 
   page = svg.render(chart.new(observer, list.stars, stick_figures, options.faintest), options.size)
-  io.save_or_print(out, add => add(page)) catch e { fail cannot_write(e) }
+  write_chart(page, out)
 }
 
 fn main() -> u8 {
