@@ -69,6 +69,18 @@ test "a segment between nearly opposite stars can be drawn" (
   }
 }
 
+// Beside the poles, a tenth of a second is the smallest gap that a star list can leave.
+test "the pair of stars that's nearest to opposite is cut on the rim" {
+  start = Star { name: "A", right_ascension: 0, declination: 323_999, magnitude: 1.0 }
+  end = Star { ..start, right_ascension: 432_001, declination: -323_999 }
+  time = utc(each("2000-01-01T12:00:00Z", "2027-01-07T21:00:00Z"))
+  view = Sky.new(Observer { latitude: each(1.0, 51.5, 90.0), longitude: 0.0, time })
+  paths = outline_of(view, Figure { name: "Axis", segments: [Segment { start, end }] }).paths
+  expect paths.size == 1
+  cut = paths[0][paths[0].size - 1]
+  expect F64(cut.x).hypot(F64(cut.y)) > 9999.0
+}
+
 const sample_stars: Str = embed "../samples/stars.txt"
 const sample_figures: Str = embed "../samples/figures.txt"
 

@@ -3,6 +3,9 @@
 // The zenith is at (0, 0), and y grows downward, as in SVG. North is at the top and east on the
 // left, as they are when the chart is held overhead. Coordinates are whole numbers, so the point
 // that's proved to be inside the rim is exactly the one that's printed.
+part proofs/disc
+
+import vectors { Vec2 }
 import extra/space
 import ./sky { Direction }
 
@@ -23,26 +26,50 @@ pub spec fn is_at_distance(point: Point, distance: Int) -> Bool {
 
 pub spec fn is_on_rim(point: Point) -> Bool { is_at_distance(point, radius) }
 
+// A unit vector in the horizon's plane: x is east and y is north.
+pub type Heading = Vec2<F64>
+  where it.x.abs() <= 1.001
+    and it.y.abs() <= 1.001
+    and (it.x * it.x + it.y * it.y - 1.0).abs() <= 1e-9
+
+// Whether each coordinate is within two units of the place at this distance along the heading.
+pub spec fn is_along(point: Point, distance: Distance, heading: Vec2<F64>) -> Bool {
+  (F64(point.x) + F64(distance) * heading.x).abs() <= 2.0
+    and (F64(point.y) + F64(distance) * heading.y).abs() <= 2.0
+}
+
 // Returns the point at this distance from the center, toward an azimuth in degrees.
 pub fn polar(distance: Distance, azimuth: F64) -> Point {
   claim is_at_distance(result, distance)
 
+  cos_sin = space.direction_from_degrees(azimuth)
+  along(distance, vectors.vec2(cos_sin.y, cos_sin.x))
+}
+
+// Returns the point at this distance from the center, along a heading.
+pub fn along(distance: Distance, heading: Heading) -> Point {
+  claim is_at_distance(result, distance)
+  claim is_along(result, distance, heading)
+
   // Rounding both coordinates could put a point of the rim outside it. So only the smaller is
   // rounded, and the larger is worked out from it exactly.
-  heading = space.direction_from_degrees(azimuth)
-  x = -heading.y
-  y = -heading.x
+  x = -heading.x
+  y = -heading.y
   if x.abs() <= y.abs() {
     (smaller, larger) = legs(distance, x)
+    proof longer_leg_is_near(distance, x, y.abs(), smaller, larger)
     Point { x: smaller, y: if y < 0.0 { -larger } else { larger } }
   } else {
     (smaller, larger) = legs(distance, y)
+    proof longer_leg_is_near(distance, y, x.abs(), smaller, larger)
     Point { x: if x < 0.0 { -larger } else { larger }, y: smaller }
   }
 }
 
 // Returns the legs of a right triangle, first the one that's opposite the angle with this sine.
 fn legs(hypotenuse: Distance, sine: F64) -> (Coordinate, Distance) {
+  claim if sine.abs() <= 1.001 { (F64(result.0) - F64(hypotenuse) * sine).abs() <= 0.501 }
+
   opposite = (F64(hypotenuse) * sine).round().to_int(-hypotenuse, hypotenuse)
     else panic("a sine is from -1 to 1")
   (opposite, (hypotenuse * hypotenuse - opposite * opposite).isqrt())
