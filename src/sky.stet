@@ -24,10 +24,15 @@ pub fn Sky.new(observer: Observer) -> Sky {
 
 // Returns the unit vector toward the star with these J2000 coordinates.
 pub fn Sky.direction(self, right_ascension: RightAscension, declination: Declination) -> Direction {
-  @from_j2000.rotate(
+  rotated = @from_j2000.rotate(
     equatorial(F64(right_ascension) * 360.0 / F64(tenths_per_day), F64(declination) / 3600.0)
   )
+
+  if rotated.z.abs() < rounding_error { Vec3.of(rotated.xy(), 0.0) } else { rotated }
 }
+
+// The rotations can leave a star that's exactly on the horizon up to this far from it.
+const rounding_error = 1e-14
 
 // The horizon itself counts as up.
 pub fn is_up(direction: Direction) -> Bool { direction.z >= 0.0 }

@@ -70,3 +70,16 @@ test "the rotations agree with spherical trigonometry" (
   error = Sky.new(observer).direction(ra, dec) - textbook_direction(observer, ra, dec)
   expect error.length() < 1e-7
 }
+
+// At J2000 there's no precession, so these stars are on the horizon but for rounding.
+test "a star exactly on the horizon is up" (right_ascension: RightAscension, longitude: Longitude) {
+  (latitude, declination) = each((90.0, 0), (-90.0, 0), (0.0, 324_000), (0.0, -324_000))
+  view = Sky.new(Observer { latitude, longitude, time: utc("2000-01-01T12:00:00Z") })
+  expect is_up(view.direction(right_ascension, declination))
+}
+
+test "a star that's a second of arc below the horizon isn't up" {
+  (latitude, declination) = each((90.0, -1), (-90.0, 1))
+  view = Sky.new(Observer { latitude, longitude: 0.0, time: utc("2000-01-01T12:00:00Z") })
+  expect not is_up(view.direction(0, declination))
+}
