@@ -12,6 +12,12 @@ pub fn each_entry(contents: [u8], handle: fn(Int, Str) fails Mistake) {
   for bytes in (contents.strip_prefix(byte_order_mark) else contents).split('\n') {
     line += 1
     text = bytes.utf8() else fail Mistake { line, message: "the line isn't UTF-8" }
+
+    // An editor shows what follows as another line, but a comment here would swallow it.
+    if unicode.trim(text).has('\r') {
+      fail Mistake { line, message: "the line ends in CR, and not in LF or CR LF" }
+    }
+
     entry = unicode.trim(text.cut('#').0)
     if not entry.is_empty() { handle(line, entry) }
   }
@@ -32,6 +38,12 @@ test "comments, blank lines and a byte-order mark are skipped, and lines keep th
 test "a line in another encoding is a mistake" {
   latin_1: [u8] = ['a', '\n', 'B', 'o', 0xf6, 't', 'e', 's']
   expect each_entry(latin_1, (_, _) => {}) fails Mistake { line: 2, .. }
+}
+
+test "lines that end in CR alone are a mistake, and aren't lost in a comment" {
+  expect each_entry("# stars\ra\rb\r", (_, _) => {}) fails Mistake { line: 1, .. }
+  expect each_entry("a\nb # bright\rc\n", (_, _) => {}) fails Mistake { line: 2, .. }
+  expect each_entry("a\r\r\nb\r", (_, _) => {}) succeeds
 }
 
 expect tidy_name(" Alpha \t UMa ") == "Alpha UMa"
