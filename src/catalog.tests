@@ -48,3 +48,51 @@ test "two stars on one line are a mistake" {
   expect mistake_in("A 06h45m08.9s -16d42m58s 1.5B 07h45m08.9s -16d42m58s 1.5")
     == "5: expected one star, with only three fields after its name"
 }
+
+type Name = vega | deneb | alpha_cen
+
+table Flaw      | fields: Str {
+  missing_field | "06h45m08.9s 1.5"
+  bad_hours     | "24h00m00.0s -16d42m58s 1.5"
+  past_the_pole | "06h45m08.9s -90d00m01s 1.5"
+  hundredths    | "06h45m08.9s -16d42m58s 1.46"
+  extra_field   | "06h45m08.9s -16d42m58s 1.5 2.5"
+}
+
+type Line = star(Name, RightAscension, Declination, Magnitude) | blank | comment | flawed(Flaw)
+
+test "a list gives all its stars, or else the line of its first mistake" (
+  lines: List<Line>,
+  has_cr_lf: Bool,
+) {
+  var texts = List<Text>(), expected = List<Star>(), first_mistake: Int? = none
+  for index, line in lines {
+    match line {
+      :star(name, right_ascension, declination, magnitude) => {
+        star = Star { name: name.name.replace("_", " "), right_ascension, declination, magnitude }
+        if expected.any(earlier => earlier.name == star.name) {
+          first_mistake = first_mistake else index + 1
+        }
+
+        expected.push(star)
+        across = coordinates.right_ascension_text(right_ascension)
+        texts.push("{star.name} {across} {coordinates.declination_text(declination)} {magnitude}")
+      }
+      :blank => texts.push("")
+      :comment => texts.push("# Mira 02h19m20.8s -02d58m39s 3.0")
+      :flawed(flaw) => {
+        first_mistake = first_mistake else index + 1
+        texts.push("Sirius {flaw.fields}")
+      }
+    }
+  }
+
+  text = texts.join(if has_cr_lf { "\r\n" } else { "\n" })
+  if first_mistake is some(number) {
+    expect helpers.mistake_from(() => { _ = parse(text) }).starts_with("{number}: ")
+  } else {
+    list = parse(text)
+    expect list.stars == expected
+    for star in expected { expect list.find(star.name) == star }
+  }
+}

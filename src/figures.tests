@@ -45,3 +45,42 @@ test "exactly opposite stars can't be joined" {
     == `2: no one line joins "North" and "South", which are exactly opposite`
   expect outline("Axis: A, Near Anti A") == ["Axis: A-Near Anti A"]
 }
+
+type Shape = kite | post | hook
+type Member = a | b | north | south | unlisted
+type Stroke { shape: Shape, members: List<Member> } where members.size <= 5
+
+fn is_mistake(stroke: Stroke) -> Bool {
+  names = stroke.members.map(member => member.name).join(" ")
+  stroke.members.size < 2
+    or ["unlisted", "north south", "south north"].any(bad => names.contains(bad))
+}
+
+fn file_of(strokes: [Stroke]) -> Text {
+  strokes
+    .map(stroke => "{stroke.shape.name}: {stroke.members.map(each => each.name).join(", ")}")
+    .join("\n")
+}
+
+test "the first stroke that's a mistake is the one reported" (strokes: List<Stroke>) {
+  index = strokes.find_where(is_mistake) else return
+  expect helpers.mistake_from(() => { _ = outline(file_of(strokes)) }).starts_with("{index + 1}: ")
+}
+
+test "a figure has every segment of its strokes, and no others" (generated: List<Stroke>) {
+  strokes = generated.filter(stroke => not is_mistake(stroke))
+  var shapes = List<Shape>()
+  for stroke in strokes { shapes.push_unique(stroke.shape) }
+  expected = shapes.map(shape => {
+    var pairs = List<Text>()
+    for stroke in strokes.filter(each => each.shape == shape) {
+      for i in 1..stroke.members.size {
+        pairs.push("{stroke.members[i - 1].name}-{stroke.members[i].name}")
+      }
+    }
+
+    "{shape.name}: {pairs.join("; ")}"
+  })
+
+  expect outline(file_of(strokes)).map(figure => figure.lower_ascii()) == expected
+}
