@@ -20,8 +20,25 @@ fn two_digits_at(text: [u8], at: Size) -> Int? {
   (try digit_at(text, at)) * 10 + (try digit_at(text, at + 1))
 }
 
+// The number that's written in text[from..to].
+spec fn field(text: [u8], from: Int, to: Int) -> Int {
+  require 0 <= from <= to <= text.size
+
+  value_of_digits(text[from..to], 10)
+}
+
 // Reads text such as 05h34m31.9s.
 pub fn parse_right_ascension(text: [u8]) -> RightAscension? {
+  // The number is in tenths of a second, which the round trips below don't say.
+  claim if result is some(total) {
+    text.size == 11
+      and total
+        == 36_000 * field(text, 0, 2)
+          + 600 * field(text, 3, 5)
+          + 10 * field(text, 6, 8)
+          + field(text, 9, 10)
+  }
+
   if text.size != 11 { return none }
   if text[2] != 'h' or text[5] != 'm' or text[8] != '.' or text[10] != 's' { return none }
   hours = try two_digits_at(text, 0)
@@ -67,6 +84,13 @@ pub proof fn right_ascension_reads_back(tenths: RightAscension) {
 
 // Reads text such as +22d00m52s. The sign is required, and covers the minutes and seconds too.
 pub fn parse_declination(text: [u8]) -> Declination? {
+  claim if result is some(total) {
+    text.size == 10
+      and total
+        == (if text[0] == '-' { -1 } else { 1 })
+          * (3600 * field(text, 1, 3) + 60 * field(text, 4, 6) + field(text, 7, 9))
+  }
+
   if text.size != 10 or text[0] is not '+' | '-' { return none }
   if text[3] != 'd' or text[6] != 'm' or text[9] != 's' { return none }
   degrees = try two_digits_at(text, 1)
@@ -82,4 +106,9 @@ pub fn declination_text(declination: Declination) -> Text {
   arcseconds = declination.abs()
   degrees = two_digits(arcseconds / 3600)
   "{sign}{degrees}d{two_digits(arcseconds / 60 % 60)}m{two_digits(arcseconds % 60)}s"
+}
+
+// Every declination has a text that's accepted, and that reads as the same number.
+pub proof fn declination_reads_back(declination: Declination) {
+  claim parse_declination(declination_text(declination)) == some(declination)
 }
