@@ -53,6 +53,31 @@ test "no label crosses the rim or another label" {
   }
 }
 
+fn spot(x: Int, y: Int, radius: Size) -> Area {
+  Area { x, y, half_width: radius, half_height: radius }
+}
+
+test "no name covers a line, or a dot of magnitude 4.5 or brighter" {
+  drawn = sample_chart(each(-33.9, 51.48), each(-60.0, 90.0))
+  points = drawn.outlines.flat_map(outline => outline.paths.flat_map(path => path))
+  bright = drawn.dots.filter(dot => dot.star.magnitude <= 4.5)
+  inked = points.map(point => spot(point.x, point.y, 0))
+    + bright.map(dot => spot(dot.center.x, dot.center.y, dot.radius.to_int(:down)))
+  for label in for_chart(drawn).filter(label => label.style is :star_name | :figure_name) {
+    area = label.area()
+    expect not inked.any(ink => overlap(ink, area))
+  }
+}
+
+test "a star of magnitude 1.5 is named beside its own dot, and a fainter one isn't named" {
+  list = catalog.parse("Bright 03h00m00.0s +40d00m00s 1.5\nFaint 15h00m00.0s +40d00m00s 1.6")
+  observer = Observer { latitude: 90.0, longitude: 0.0, time: utc("2027-01-07T21:00:00Z") }
+  drawn = chart.new(observer, list.stars, [], none)
+  names = for_chart(drawn).filter(label => label.style is :star_name)
+  expect names.map(label => label.text) == ["Bright"]
+  expect overlap(names[0].area(), spot(drawn.dots[0].center.x, drawn.dots[0].center.y, 150))
+}
+
 test "a name that's too long for the chart is left out, but its star isn't" {
   list = catalog.parse("{"x".repeat(500)} 00h00m00.0s +80d00m00s 0")
   observer = Observer { latitude: 90.0, longitude: 0.0, time: utc("2027-01-07T21:00:00Z") }
