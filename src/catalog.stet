@@ -16,6 +16,13 @@ pub data Star {
 pub type Catalog { pub readonly stars: List<Star>, index_by_name: Map<Text, Size> }
 
 pub fn parse(contents: [u8]) -> Catalog {
+  // No star that's read is dropped, and no mistake in one is passed over.
+  claim if succeeds {
+    parse_star never failed
+      and result.stars.size == parse_star.calls.size
+      and every parse_star(_, _) returned star { result.stars.has(star) }
+  }
+
   var stars = List<Star>(), index_by_name = Map<Text, Size>()
   entries.each_entry(contents, (line, entry) => {
     star = parse_star(line, entry)

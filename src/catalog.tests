@@ -49,6 +49,22 @@ test "two stars on one line are a mistake" {
     == "5: expected one star, with only three fields after its name"
 }
 
+fn line_for(star: Star) -> Text {
+  right_ascension = coordinates.right_ascension_text(star.right_ascension)
+  "{star.name} {right_ascension} {coordinates.declination_text(star.declination)} {star.magnitude}"
+}
+
+test "every star is kept, however alike they are" (
+  rows: List<(RightAscension, Declination, Magnitude)>,
+) {
+  var stars = List<Star>()
+  for (right_ascension, declination, magnitude) in rows + rows {
+    stars.push(Star { name: "HIP {stars.size}", right_ascension, declination, magnitude })
+  }
+
+  expect parse(stars.map(line_for).join("\n")).stars == stars
+}
+
 type Name = vega | deneb | alpha_cen
 
 table Flaw      | fields: Str {
@@ -75,8 +91,7 @@ test "a list gives all its stars, or else the line of its first mistake" (
         }
 
         expected.push(star)
-        across = coordinates.right_ascension_text(right_ascension)
-        texts.push("{star.name} {across} {coordinates.declination_text(declination)} {magnitude}")
+        texts.push(line_for(star))
       }
       :blank => texts.push("")
       :comment => texts.push("# Mira 02h19m20.8s -02d58m39s 3.0")

@@ -13,6 +13,9 @@ pub data Figure { name: Text, segments: List<Segment> = [] }
 
 // Returns the figures in the order that they're first named.
 pub fn parse(contents: [u8], stars: Catalog) -> List<Figure> {
+  // No mistake in a stroke is passed over.
+  claim if succeeds { parse_stroke never failed }
+
   var by_name = Map<Text, Figure>()
   entries.each_entry(contents, (line, entry) => {
     (heading, rest) = entry.cut(':')
