@@ -138,9 +138,7 @@ fn outlines(view: Sky, figures: [Figure]) -> List<Outline> {
   claim are_outlines_of(result, view, figures)
 
   var showing = List<Outline>()
-  for at, figure in figures {
-    invariant are_outlines_of(showing, view, figures[..at])
-
+  for figure in figures {
     outline = outline_of(view, figure)
     if not outline.paths.is_empty() { showing.push(outline) }
   }

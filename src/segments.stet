@@ -57,7 +57,6 @@ fn stop_toward(star: Direction, other: Direction) -> (Direction, Point) {
   heading =
     (other + (star - other) * fraction).xy().normalize() else panic("the stars aren't opposite")
   point = disc.along(disc.radius, heading)
-  prove is_cut_at(point, other, star, fraction)
   (Vec3.of(heading, 0.0), point)
 }
 

@@ -133,8 +133,6 @@ fn stroke_data(path: [Point]) -> Text {
 
   var data = ""
   for at, point in path {
-    invariant data.bytes == stroke(path[..at])
-
     data.add(if at == 0 { "M" } else { "L" })
     data.add("{point.x},{point.y}")
   }

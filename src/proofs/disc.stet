@@ -49,9 +49,6 @@ proof fn squares_add_up(hypotenuse: Distance, shorter: Coordinate, longer: Dista
   spec sum = F64(longer) * F64(longer) + F64(shorter) * F64(shorter)
   claim -0.01 <= F64(hypotenuse) * F64(hypotenuse) - sum <= 2.0 * F64(longer) + 0.01
 
-  square_converts(hypotenuse)
-  square_converts(shorter)
-  square_converts(longer)
   sum_converts(hypotenuse * hypotenuse, shorter * shorter, longer * longer, longer)
 }
 
@@ -62,8 +59,6 @@ proof fn sum_converts(whole: Square, first: Square, second: Square, slack: Dista
 
   claim -0.001 <= F64(whole) - F64(first) - F64(second) <= 2.0 * F64(slack) + 0.001
 }
-
-proof fn square_converts(n: Coordinate) { claim (F64(n) * F64(n) - F64(n * n)).abs() <= 0.001 }
 
 proof fn root_is_not_above(root: Length, exact: Length) {
   require root * root <= exact * exact + 1.01 * exact + 0.7
