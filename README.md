@@ -48,19 +48,38 @@ from memory, and haven't been checked against a published catalog.
 
 ## What's proved, and what's tested
 
+The proofs cover the runs that don't crash. They take a star's direction in the sky, and the
+projection of a direction onto the chart, as given: those two are only tested.
+
 Proved:
 - No star's center and no point of a constellation line is outside the horizon circle.
-- A segment has a path exactly when one of its stars is up. Each end of the path is on its star if
-  that's up, and otherwise on the rim, to within a ten-thousandth of the radius.
-- Any right ascension that's accepted prints back as the same text, and each tenth of a second in
-  the day has a text that reads back as that number.
+- The chart has one dot for each star that's up and bright enough, and no others. Each is centered on
+  its own star's place.
+- The chart has one path for each segment that has a star up, under its figure's name, and no others.
+- Each end of a path is on its star if that's up. Otherwise it's on the rim, to within a
+  ten-thousandth of the radius, where the segment meets the horizon, to within two ten-thousandths in
+  each coordinate.
 - A fainter star never has a larger dot. From magnitude -5 to 8, it has a smaller one.
+- The SVG has a circle for each dot, with its center and radius, and a separate stroke for each path,
+  through all of its points in order.
+- The command draws that chart for the site, time and faintest magnitude that it was given, from the
+  stars and figures that it read. If it finds a mistake in either file, it writes no chart.
+- Each star that's read from a line is kept.
+- A right ascension is read as tenths of a second. Any that's accepted prints back as the same text,
+  and each tenth of a second in the day has a text that reads back as that number.
+- A declination is read as seconds of arc, and each has a text that reads back as that number.
 
 Only tested:
-- Where a star is in the sky and on the chart, and so which stars are up and get dots. That's
-  compared with Meeus's worked examples, and with other formulas on 120,000 stars.
-- Where on the rim a segment is cut, and that it follows its great circle.
-- That the SVG has those points in it, and clips the width of dots, lines and letters to the horizon.
-- The rest of reading the files, the placing of names, the options, and saving a chart all or nothing.
+- A star's direction, and so whether it's up, and the projection. They're compared with Meeus's worked
+  examples, and with other formulas on 120,000 stars.
+- That a path follows its great circle between its ends. That's checked in the SVG of 2,000 figures.
+- The rest of the SVG: that it has no other dots or lines, that the whole disc is in view, and that
+  the width of dots, lines and letters is clipped to the horizon.
+- Splitting the files into lines and fields, finding their mistakes and the line of each, and joining
+  stars into figures. Both readers are compared with simple models, on generated files.
+- The placing of names, reading the options, replacing the characters that XML forbids, and printing
+  the finished text or saving it all or nothing.
 
-Checked at run time: that a sine or a tangent is in range when it's turned into a coordinate.
+Checked at run time: that a sine or a tangent is in range when it's turned into a coordinate, that a
+direction is up when it's projected, that a heading has a length of 1, and that a segment's stars
+aren't opposite.
