@@ -46,4 +46,8 @@ test "lines that end in CR alone are a mistake, and aren't lost in a comment" {
   expect each_entry("a\r\r\nb\r", (_, _) => {}) succeeds
 }
 
+test "a line separator is a mistake, and the star after it isn't lost in a comment" {
+  expect each_entry("a\nb # bright\u{2028}c\n", (_, _) => {}) fails Mistake { line: 2, .. }
+}
+
 expect tidy_name(" Alpha \t UMa ") == "Alpha UMa"
