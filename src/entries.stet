@@ -25,29 +25,3 @@ pub fn each_entry(contents: [u8], handle: fn(Int, Str) fails Mistake) {
 
 // Leaves one space between words, so that names match however they're laid out in columns.
 pub fn tidy_name(name: Str) -> Text { unicode.words(name).join(" ") }
-
-test "comments, blank lines and a byte-order mark are skipped, and lines keep their numbers" {
-  var found = List<Text>()
-  each_entry(
-    "\u{feff}# stars\r\n  a b # c\r\n\n \t\nd",
-    (line, entry) => found.push("{line} {entry}"),
-  )
-  expect found == ["2 a b", "5 d"]
-}
-
-test "a line in another encoding is a mistake" {
-  latin_1: [u8] = ['a', '\n', 'B', 'o', 0xf6, 't', 'e', 's']
-  expect each_entry(latin_1, (_, _) => {}) fails Mistake { line: 2, .. }
-}
-
-test "lines that end in CR alone are a mistake, and aren't lost in a comment" {
-  expect each_entry("# stars\ra\rb\r", (_, _) => {}) fails Mistake { line: 1, .. }
-  expect each_entry("a\nb # bright\rc\n", (_, _) => {}) fails Mistake { line: 2, .. }
-  expect each_entry("a\r\r\nb\r", (_, _) => {}) succeeds
-}
-
-test "a line separator is a mistake, and the star after it isn't lost in a comment" {
-  expect each_entry("a\nb # bright\u{2028}c\n", (_, _) => {}) fails Mistake { line: 2, .. }
-}
-
-expect tidy_name(" Alpha \t UMa ") == "Alpha UMa"

@@ -1,0 +1,47 @@
+import extra/ucd/breaks
+import ./helpers
+
+test "comments, blank lines and a byte-order mark are skipped, and lines keep their numbers" {
+  var found = List<Text>()
+  each_entry(
+    "\u{feff}# stars\r\n  a b # c\r\n\n \t\nd",
+    (line, entry) => found.push("{line} {entry}"),
+  )
+  expect found == ["2 a b", "5 d"]
+}
+
+test "a line in another encoding is a mistake" {
+  latin_1: [u8] = ['a', '\n', 'B', 'o', 0xf6, 't', 'e', 's']
+  expect each_entry(latin_1, (_, _) => {}) fails Mistake { line: 2, .. }
+}
+
+test "lines that end in CR alone are a mistake, and aren't lost in a comment" {
+  expect each_entry("# stars\ra\rb\r", (_, _) => {}) fails Mistake { line: 1, .. }
+  expect each_entry("a\nb # bright\rc\n", (_, _) => {}) fails Mistake { line: 2, .. }
+  expect each_entry("a\r\r\nb\r", (_, _) => {}) succeeds
+}
+
+test "a line separator is a mistake, and the star after it isn't lost in a comment" {
+  expect each_entry("a\nb # bright\u{2028}c\n", (_, _) => {}) fails Mistake { line: 2, .. }
+}
+
+// Unicode's own rules say what starts a new line. Its last space or separator is U+3000.
+test "a comment swallows only what's on its own line, whatever character is in it" {
+  for code in 0..=0x3000 {
+    character = Char.of(u32(code)) else panic("the surrogates come later")
+    text = "# note{character}star"
+    is_one_line = breaks.line_segments(text).all(piece => {
+      piece.break_kind != :mandatory or piece.text.ends_with("star")
+    })
+
+    var found = List<Text>()
+    outcome = helpers.mistake_from(() => each_entry(text, (_, entry) => found.push(entry)))
+    if is_one_line {
+      expect outcome == "no mistake" and found.is_empty()
+    } else {
+      expect outcome.starts_with("1: ") or found == ["star"]
+    }
+  }
+}
+
+expect tidy_name(" Alpha \t UMa ") == "Alpha UMa"
