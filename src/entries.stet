@@ -14,13 +14,24 @@ pub fn each_entry(contents: [u8], handle: fn(Int, Str) fails Mistake) {
     text = bytes.utf8() else fail Mistake { line, message: "the line isn't UTF-8" }
 
     // An editor shows what follows as another line, but a comment here would swallow it.
-    if unicode.trim(text).has('\r') {
-      fail Mistake { line, message: "the line ends in CR, and not in LF or CR LF" }
+    if unicode.trim(text).chars.filter_map(line_break_name).first() is some(name) {
+      fail Mistake { line, message: "the line ends in {name}, and not in LF or CR LF" }
     }
 
     entry = unicode.trim(text.cut('#').0)
     if not entry.is_empty() { handle(line, entry) }
   }
+}
+
+// The characters besides LF that start a new line, by Unicode's rules.
+table line_break_name(character: Char) -> Str? {
+  '\r'       => "CR"
+  '\u{b}'    => "a vertical tab"
+  '\u{c}'    => "a form feed"
+  '\u{85}'   => "NEL (U+0085)"
+  '\u{2028}' => "a line separator (U+2028)"
+  '\u{2029}' => "a paragraph separator (U+2029)"
+  else       => none
 }
 
 // Leaves one space between words, so that names match however they're laid out in columns.
