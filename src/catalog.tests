@@ -49,6 +49,11 @@ test "two stars on one line are a mistake" {
     == "5: expected one star, with only three fields after its name"
 }
 
+test "a star whose line was cut short isn't lost in the name of the next" {
+  expect mistake_in("Vega 18h36m5Deneb 20h41m25.9s +45d16m49s 1.3")
+    == "5: expected one star, with only three fields after its name"
+}
+
 fn line_for(star: Star) -> Text {
   right_ascension = coordinates.right_ascension_text(star.right_ascension)
   "{star.name} {right_ascension} {coordinates.declination_text(star.declination)} {star.magnitude}"
