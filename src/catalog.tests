@@ -116,3 +116,26 @@ test "a list gives all its stars, or else the line of its first mistake" (
     for star in expected { expect list.find(star.name) == star }
   }
 }
+
+// Fewer than six bytes of a right ascension could be part of a name, as "52h2" is.
+test "a line with two stars is a mistake, however the first is mistyped or cut short" (
+  right_ascension: RightAscension,
+  declination: Declination,
+  flaws: List<Flaw>,
+) {
+  second = line_for(Star { name: "Deneb", right_ascension, declination, magnitude: 1.3 })
+  whole = second.trim_prefix("Deneb ")
+  var firsts = flaws.map(flaw => "{flaw.fields}")
+  for at in 6..=whole.size { firsts.push(whole[..at]) }
+  for at in 0..whole.size { firsts.push("{whole[..at]}{whole[at + 1..]}") }
+  for first in firsts {
+    for gap in ["", " "] {
+      expect mistake_in("Vega {first}{gap}{second}").starts_with("5: ")
+    }
+  }
+}
+
+test "a catalog's designation isn't taken for a coordinate" {
+  name = each("52h2 Sgr", "23h UMa", "h3945", "BD +28d4211", "1H 0707-495", "2MASS J0523-1403")
+  expect parse("{name} 06h45m08.9s -16d42m58s 1.5").stars.map(star => star.name) == [name]
+}
