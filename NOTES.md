@@ -28,6 +28,8 @@
 - `--size` scales the whole picture, with its dots and letters. A bare number is in pixels.
 - Names may have spaces, and match in capitals or not. Two stars can't share a name, and a star with
   a comma in its name can't be in a figure.
+- No word of a star's name may start like a coordinate, as 05h34m or +22d00m does, since that's
+  taken for two lines run together.
 - A magnitude in hundredths, such as -1.46, is refused and not rounded.
 - Lines end in LF or CR LF. Any other break between two lines, such as a CR alone or U+2028, is a
   mistake.

@@ -56,7 +56,7 @@ fn parse_star(line: Int, entry: Str) -> Star {
   at = words.size - 3
 
   // If two lines were run together, the first star would be lost in the second one's name.
-  if words[..at].any(word => coordinates.parse_right_ascension(word) is not none) {
+  if words[..at].any(coordinates.starts_like_coordinate) {
     fail Mistake { line, message: "expected one star, with only three fields after its name" }
   }
 

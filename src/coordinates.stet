@@ -112,3 +112,13 @@ pub fn declination_text(declination: Declination) -> Text {
 pub proof fn declination_reads_back(declination: Declination) {
   claim parse_declination(declination_text(declination)) == some(declination)
 }
+
+// Whether the word starts as 05h34m or +22d00m does, even if the rest is missing or wrong.
+pub fn starts_like_coordinate(word: Str) -> Bool {
+  unsigned = word.trim_prefix("+").trim_prefix("-")
+  (whole, some(_)) = unsigned.cut('m') else return false
+  ["h", "d"].any(unit => {
+    (count, some(minutes)) = whole.cut_text(unit) else return false
+    count.parse_digits(10) is not none and minutes.parse_digits(10) is not none
+  })
+}
