@@ -26,6 +26,11 @@ test "a star is found by its name, in capitals or not" {
   expect list.find("Rigil") is none
 }
 
+test "a star is found in lists that were joined, each with its byte-order mark" {
+  list = parse("\u{feff}{sample}\n\u{feff}Vega 18h36m56.3s +38d47m01s 0.0\n")
+  expect list.find("Vega") is not none
+}
+
 expect parse("").stars.is_empty()
 
 fn mistake_in(line: Str) -> Text {
