@@ -44,4 +44,29 @@ test "a comment swallows only what's on its own line, whatever character is in i
   }
 }
 
+table Line | text: Str {
+  entry    | "a b\n"
+  comment  | "# c\n"
+  both     | "d # e\r\n"
+  blank    | "\n"
+}
+
+type SavedFile { has_byte_order_mark: Bool, lines: List<Line> }
+
+fn SavedFile.text(self) -> Text {
+  mark = if @has_byte_order_mark { "\u{feff}" } else { "" }
+  "{mark}{@lines.map(line => line.text).join("")}"
+}
+
+fn entries_in(text: Str) -> List<Text> {
+  var found = List<Text>()
+  each_entry(text, (_, entry) => found.push(entry))
+  found
+}
+
+test "files that are joined have the entries that each has alone" (files: List<SavedFile>) {
+  texts = files.map(file => file.text())
+  expect entries_in(texts.join("")) == texts.flat_map(text => entries_in(text))
+}
+
 expect tidy_name(" Alpha \t UMa ") == "Alpha UMa"
