@@ -33,6 +33,7 @@
 - A magnitude in hundredths, such as -1.46, is refused and not rounded.
 - Lines end in LF or CR LF. Any other break between two lines, such as a CR alone or U+2028, is a
   mistake.
+- A byte-order mark is ignored wherever it is, so files can be joined.
 - Only the first mistake in the files is reported. Either file may be empty.
 - Figures, and stars of magnitude 1.5 or brighter, are named where there's room. A name keeps clear
   of the rim, other lettering, lines, and dots of magnitude 4.5 or brighter, or else is left out.

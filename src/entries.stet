@@ -9,9 +9,12 @@ const byte_order_mark = "\u{feff}"
 // Calls `handle` with the number and the text of each line that has more than a comment.
 pub fn each_entry(contents: [u8], handle: fn(Int, Str) fails Mistake) {
   var line = 0
-  for bytes in (contents.strip_prefix(byte_order_mark) else contents).split('\n') {
+  for bytes in contents.split('\n') {
     line += 1
-    text = bytes.utf8() else fail Mistake { line, message: "the line isn't UTF-8" }
+    decoded = bytes.utf8() else fail Mistake { line, message: "the line isn't UTF-8" }
+
+    // Files that were joined have a mark where each one began.
+    text = decoded.replace(byte_order_mark, "")
 
     // An editor shows what follows as another line, but a comment here would swallow it.
     if unicode.trim(text).chars.filter_map(line_break_name).first() is some(name) {
