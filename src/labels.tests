@@ -84,3 +84,16 @@ test "a name that's too long for the chart is left out, but its star isn't" {
   drawn = chart.new(observer, list.stars, [], none)
   expect drawn.dots.size == 1 and not for_chart(drawn).any(label => label.style is :star_name)
 }
+
+test "a name in capitals doesn't run into its own dot" {
+  list = catalog.parse("PROCYON 07h39m18.1s +45d13m30s 0.4")
+  observer = Observer { latitude: 90.0, longitude: 0.0, time: utc("2027-01-07T21:00:00Z") }
+  drawn = chart.new(observer, list.stars, [], none)
+  dot = drawn.dots[0]
+  name = for_chart(drawn).filter(label => label.style is :star_name)[0]
+
+  // In Helvetica and in Arial, the name is 5.06 times as wide as the font's size.
+  half_width = name.style.font_size * 506 / 100 / 2
+  expect name.y == dot.center.y
+  expect (name.x - dot.center.x).abs() > half_width + dot.radius.to_int(:up)
+}
