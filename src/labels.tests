@@ -1,3 +1,4 @@
+import ./arial
 import ./catalog
 import ./figures
 import ./helpers { utc }
@@ -96,4 +97,15 @@ test "a name in capitals doesn't run into its own dot" {
   half_width = name.style.font_size * 506 / 100 / 2
   expect name.y == dot.center.y
   expect (name.x - dot.center.x).abs() > half_width + dot.radius.to_int(:up)
+}
+
+// The other tests show that a label's area is clear. This one shows that its text fits in there.
+test "a label's area is as wide as its text is printed, whatever its letters are" {
+  style = each(Style.all)
+  for (width, letters) in arial.widths {
+    for letter in letters.chars {
+      label = Label { text: "{letter}".repeat(100), style, x: 0, y: 0 }
+      expect 2 * label.area().half_width >= width * style.font_size
+    }
+  }
 }
