@@ -37,6 +37,7 @@
 - Only the first mistake in the files is reported. Either file may be empty.
 - Figures, and stars of magnitude 1.5 or brighter, are named where there's room. A name keeps clear
   of the rim, other lettering, lines, and dots of magnitude 4.5 or brighter, or else is left out.
+  Its room is that of Latin, Greek or Cyrillic letters in Helvetica or Arial, and a guess for others.
 - The caption is by the N on a chart for the equator or north of it, and otherwise by the S.
 - In a browser, pointing at a dot shows its star's coordinates, magnitude, altitude and azimuth.
 - `--out` may not name an input.

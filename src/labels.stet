@@ -62,9 +62,27 @@ fn place_first(choices: [Label], edit page: Layout, edit placed: List<Label>) {
   placed.push(label)
 }
 
-// The reader's font isn't known, so this allows for a wide one.
+// In Helvetica and Arial, a capital is up to 80 hundredths of the font's size wide, and any other
+// letter up to 60. These are the exceptions, which reach 106 and 80.
+const widest_letters = Set.of("%@MWmÆæŒœŴ¼½¾ΉΎΜΨЂЉЊЋЖМШЩЫЮфшщљњ—…".char_list())
+const wide_letters = Set.of("&wßøďŉŵ¿©®πσφψωώжмъыю".char_list())
+
+// No less than the text's printed width, in hundredths of the font's size.
+fn text_width(text: Str) -> Int {
+  var width = unicode.display_width(text) * 60
+  for letter in text.chars {
+    if widest_letters.has(letter) {
+      width += 46
+    } else if unicode.is_upper(letter) or wide_letters.has(letter) {
+      width += 20
+    }
+  }
+
+  width
+}
+
 fn Label.area(self) -> Area {
-  width = unicode.display_width(@text) * @style.font_size * 6 / 10
+  width = text_width(@text) * @style.font_size / 100
   Area { x: @x, y: @y, half_width: width / 2 + 20, half_height: @style.font_size * 6 / 10 }
 }
 
