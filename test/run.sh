@@ -35,6 +35,10 @@ ln -s stars link
 expect_exit 2 from_london stars figures -o link
 expect_text err 'would overwrite'
 
+ln -s loop loop
+expect_exit 3 from_london stars figures -o loop
+expect_text err "couldn't write the chart"
+
 expect_exit 2 from_london missing figures
 expect_text err 'no such file or folder'
 
