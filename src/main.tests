@@ -85,6 +85,18 @@ test "a file that can't be read or written is reported" with scenarios {
   })
 }
 
+test "any bad path exits with 2 for an input, and with 3 for the chart" with scenarios {
+  bad = each("none/file", "stars/file", "locked/file", "x".repeat(300), ".")
+  with_tool(() => {
+    write_file("locked/file", "")
+    scenarios.main_host().edit_disk(disk => { disk.denied = ["locked", "locked/file"] })
+    expect run_command(london.replace(each("stars", "figures"), bad)).exit_code == 2
+    unwritten = run_command("{london} -o {bad}")
+    expect unwritten.exit_code == 3
+    expect unwritten.stderr.starts_with("skydome: couldn't write the chart: ")
+  })
+}
+
 test "an option that's out of range or malformed is refused by name" with scenarios {
   (option, message) = each(
     ("--lat 90.1", "--lat: must be from -90 to 90"),
