@@ -47,16 +47,14 @@ fn cannot_write(error: io.Error) -> Failure {
 }
 
 fn read_input(path: Path, out: Path?) -> List<u8> {
-  {
-    contents = io.read(path)
-    if out is some(saved) and io.is_same_file(path, saved) {
-      fail cannot_start("--out would overwrite one of the inputs")
-    }
-
-    contents
-  } catch io.Error(error) {
-    fail cannot_start("{error}")
+  contents = io.read(path) catch e { fail cannot_start("{e}") }
+  if out is some(saved) {
+    // The input has just been read, so it's the output that can't be looked up.
+    is_same = io.is_same_file(path, saved) catch e { fail cannot_write(e) }
+    if is_same { fail cannot_start("--out would overwrite one of the inputs") }
   }
+
+  contents
 }
 
 fn write_chart(page: Str, out: Path?) {
