@@ -5,6 +5,12 @@
   So the cardinal points and the caption are inside the rim, and the corners of the page are empty.
 - **Which epoch are the star list's coordinates for?** SPEC.md doesn't say. We take J2000, as in its
   example and in today's catalogs, and precess them to the chart's date (about 0.4° in 2027).
+- **Should capitals tell two stars apart?** We take it that they don't, so that a figure can name a
+  star either way. But "a Cen" and "A Cen" are different stars. A list with both is refused, and if
+  it has only one, a figure that names the other is joined to that one.
+- **May stars be printed over the caption?** The caption and the cardinal points have fixed places,
+  under any dots and lines. A dot touches the caption on about one in four charts of the samples.
+  The caption could move to a clear place, or to a corner if lettering may be outside the rim.
 
 ## Rules that must always hold
 1. Every star is drawn where it is in my sky at that time, and a star that has set isn't drawn.

@@ -77,8 +77,10 @@ Only tested:
   the width of dots, lines and letters is clipped to the horizon.
 - Splitting the files into lines and fields, finding their mistakes and the line of each, and joining
   stars into figures. Both readers are compared with simple models, on generated files.
-- The placing of names, reading the options, replacing the characters that XML forbids, and printing
-  the finished text or saving it all or nothing.
+- The placing of names, and that they have room for Arial's Latin, Greek and Cyrillic letters.
+- Reading the options, and the exit codes.
+- The steps after the SVG is put together: replacing the characters that XML forbids, and printing the
+  text or saving it all or nothing.
 
 Checked at run time: that a sine or a tangent is in range when it's turned into a coordinate, that a
 direction is up when it's projected, that a heading has a length of 1, and that a segment's stars

@@ -1,6 +1,7 @@
 // Right ascension and declination, and the text that a star list gives them in.
 //
 // Each has one spelling, with every digit written out, so that what's read prints back the same.
+// The exception is -00d00m00s, which prints with a plus.
 
 pub const tenths_per_day = 864_000
 pub const arcseconds_to_pole = 324_000
