@@ -1,4 +1,3 @@
-import extra/ucd/breaks
 import ./helpers
 
 test "comments, blank lines and a byte-order mark are skipped, and lines keep their numbers" {
@@ -25,21 +24,20 @@ test "a line separator is a mistake, and the star after it isn't lost in a comme
   expect each_entry("a\nb # bright\u{2028}c\n", (_, _) => {}) fails Mistake { line: 2, .. }
 }
 
-// Unicode's own rules say what starts a new line. Its last space or separator is U+3000.
+// The classes BK, CR, LF and NL of Unicode's line breaking algorithm, UAX #14.
+const mandatory_breaks = [0xa, 0xb, 0xc, 0xd, 0x85, 0x2028, 0x2029]
+
+// Unicode's last space or separator is U+3000.
 test "a comment swallows only what's on its own line, whatever character is in it" {
   for code in 0..=0x3000 {
     character = Char.of(u32(code)) else panic("the surrogates come later")
     text = "# note{character}star"
-    is_one_line = breaks.line_segments(text).all(piece => {
-      piece.break_kind != :mandatory or piece.text.ends_with("star")
-    })
-
     var found = List<Text>()
     outcome = helpers.mistake_from(() => each_entry(text, (_, entry) => found.push(entry)))
-    if is_one_line {
-      expect outcome == "no mistake" and found.is_empty()
-    } else {
+    if mandatory_breaks.has(code) {
       expect outcome.starts_with("1: ") or found == ["star"]
+    } else {
+      expect outcome == "no mistake" and found.is_empty()
     }
   }
 }
