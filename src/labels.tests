@@ -109,3 +109,53 @@ test "a label's area is as wide as its text is printed, whatever its letters are
     }
   }
 }
+
+fn caption_of(drawn: Chart) -> List<Label> {
+  for_chart(drawn).filter(label => label.style is :caption)
+}
+
+fn Chart.bright_spots(self) -> List<Area> {
+  bright = @dots.filter(dot => dot.star.magnitude <= 4.5)
+  bright.map(dot => spot(dot.center.x, dot.center.y, dot.radius.to_int(:down)))
+}
+
+// Whether the straight line between two points passes through the area.
+fn crosses(start: disc.Point, end: disc.Point, area: Area) -> Bool {
+  across = end.x - start.x
+  down = end.y - start.y
+  sideways = (area.x - start.x) * down - (area.y - start.y) * across
+  sideways.abs() <= area.half_width * down.abs() + area.half_height * across.abs()
+    and (start.x + end.x - 2 * area.x).abs() <= across.abs() + 2 * area.half_width
+    and (start.y + end.y - 2 * area.y).abs() <= down.abs() + 2 * area.half_height
+}
+
+// Whether a line or a bright dot is printed on the label. This doesn't ask a Layout, whose cells
+// may miss a line that cuts the corner of an area, so it leaves out the margin around the letters.
+fn is_struck(label: Label, drawn: Chart) -> Bool {
+  area = label.area()
+  letters = Area { ..area, half_width: area.half_width - 20, half_height: area.half_height - 20 }
+  drawn.bright_spots().any(dot => overlap(dot, letters))
+    or drawn.outlines.any(outline => outline.paths.any(path => {
+      for i in 1..path.size {
+        if crosses(path[i - 1], path[i], letters) { return true }
+      }
+
+      false
+    }))
+}
+
+const capella = """
+  Capella    05h16m41.4s +45d59m53s 0.1
+  Menkalinan 05h59m31.7s +44d56m51s 1.9
+  """
+
+test "the caption is clear of Capella and its lines, on a July evening in London" {
+  (star_list, figure_list) =
+    each((sample_stars, sample_figures), (capella, "Auriga: Capella, Menkalinan"))
+  list = catalog.parse(star_list)
+  observer = Observer { latitude: 51.48, longitude: -0.1, time: utc("2027-07-15T21:00:00Z") }
+  drawn = chart.new(observer, list.stars, figures.parse(figure_list, list), none)
+  lines = caption_of(drawn)
+  expect lines.map(line => line.text) == ["2027-07-15 21:00:00 UTC", "51.48°N 0.1°W"]
+  expect not lines.any(line => is_struck(line, drawn))
+}
