@@ -1,6 +1,7 @@
 import ./arial
-import ./catalog
-import ./figures
+import ./catalog { Star }
+import ./coordinates { Declination, RightAscension }
+import ./figures { Figure, Segment }
 import ./helpers { utc }
 
 fn lettering(latitude: sky.Latitude, longitude: sky.Longitude, faintest: Magnitude?) -> List<Text> {
@@ -44,12 +45,15 @@ fn overlap(a: Area, b: Area) -> Bool {
     and (a.y - b.y).abs() < a.half_height + b.half_height
 }
 
+fn is_inside_rim(area: Area) -> Bool {
+  F64(area.x.abs() + area.half_width).hypot(F64(area.y.abs() + area.half_height)) < 10_000.0
+}
+
 test "no label crosses the rim or another label" {
   drawn = sample_chart(each(-90.0, -33.9, 0.0, 51.48), each(-180.0, -60.0, 0.0, 90.0))
   areas = for_chart(drawn).map(label => label.area())
   for i, area in areas {
-    expect F64(area.x.abs() + area.half_width).hypot(F64(area.y.abs() + area.half_height))
-      < 10_000.0
+    expect is_inside_rim(area)
     expect not areas[..i].any(earlier => overlap(earlier, area))
   }
 }
@@ -61,9 +65,7 @@ fn spot(x: Int, y: Int, radius: Size) -> Area {
 test "no name covers a line, or a dot of magnitude 4.5 or brighter" {
   drawn = sample_chart(each(-33.9, 51.48), each(-60.0, 90.0))
   points = drawn.outlines.flat_map(outline => outline.paths.flat_map(path => path))
-  bright = drawn.dots.filter(dot => dot.star.magnitude <= 4.5)
-  inked = points.map(point => spot(point.x, point.y, 0))
-    + bright.map(dot => spot(dot.center.x, dot.center.y, dot.radius.to_int(:down)))
+  inked = points.map(point => spot(point.x, point.y, 0)) + drawn.bright_spots()
   for label in for_chart(drawn).filter(label => label.style is :star_name | :figure_name) {
     area = label.area()
     expect not inked.any(ink => overlap(ink, area))
@@ -158,4 +160,70 @@ test "the caption is clear of Capella and its lines, on a July evening in London
   lines = caption_of(drawn)
   expect lines.map(line => line.text) == ["2027-07-15 21:00:00 UTC", "51.48°N 0.1°W"]
   expect not lines.any(line => is_struck(line, drawn))
+}
+
+// In whole seconds, over about 500 years either side of 1970.
+type Seconds = Int where -16_000_000_000 <= it <= 16_000_000_000
+
+fn expect_whole_caption_inside_rim(drawn: Chart) {
+  lines = caption_of(drawn)
+  limit = drawn.faintest.map(magnitude => ", to magnitude {magnitude}") else ""
+  expect lines.map(line => line.text)
+    == [time_text(drawn.observer.time), site_text(drawn.observer) + limit]
+  expect lines[1].x == lines[0].x and lines[1].y == lines[0].y + 320
+  expect lines.all(line => is_inside_rim(line.area()))
+}
+
+fn expect_all_lettering_clear(drawn: Chart) {
+  placed = for_chart(drawn)
+  for i, label in placed {
+    expect label.style is :cardinal or not is_struck(label, drawn)
+    expect not placed[..i].any(earlier => overlap(earlier.area(), label.area()))
+  }
+}
+
+test "with the samples, the caption and the names are clear at any site and time" (
+  latitude: sky.Latitude,
+  longitude: sky.Longitude,
+  seconds: Seconds,
+  faintest: Magnitude?,
+) {
+  list = catalog.parse(sample_stars)
+  observer = Observer { latitude, longitude, time: Moment.from_seconds(seconds) }
+  drawn = chart.new(observer, list.stars, figures.parse(sample_figures, list), faintest)
+  expect_whole_caption_inside_rim(drawn)
+  expect_all_lettering_clear(drawn)
+}
+
+// From the north pole at J2000, these are around the caption's usual place.
+type NorthernHour = RightAscension where 200_000 <= it <= 280_000
+type LowDeclination = Declination where 0 <= it <= 60_000
+
+fn from_the_pole(
+  stars: [Star],
+  stick_figures: [Figure] = [],
+  faintest: Magnitude? = none,
+) -> Chart {
+  observer = Observer { latitude: 90.0, longitude: 0.0, time: utc("2000-01-01T12:00:00Z") }
+  chart.new(observer, stars, stick_figures, faintest)
+}
+
+test "the caption and the names are clear of any stars and lines that are near its usual place" (
+  rows: List<(NorthernHour, LowDeclination, Magnitude)>,
+) {
+  stars = rows.map(((right_ascension, declination, magnitude)) => Star {
+    name: "Star",
+    right_ascension,
+    declination,
+    magnitude,
+  })
+
+  var post = Figure { name: "Post" }
+  for i in 1..stars.size by 3 {
+    post.segments.push(Segment { start: stars[i - 1], end: stars[i] })
+  }
+
+  drawn = from_the_pole(stars, [post])
+  expect_whole_caption_inside_rim(drawn)
+  expect_all_lettering_clear(drawn)
 }
