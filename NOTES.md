@@ -8,9 +8,6 @@
 - **Should capitals tell two stars apart?** We take it that they don't, so that a figure can name a
   star either way. But "a Cen" and "A Cen" are different stars. A list with both is refused, and if
   it has only one, a figure that names the other is joined to that one.
-- **May stars be printed over the caption?** The caption and the cardinal points have fixed places,
-  under any dots and lines. A dot touches the caption on about one in four charts of the samples.
-  The caption could move to a clear place, or to a corner if lettering may be outside the rim.
 
 ## Rules that must always hold
 1. Every star is drawn where it is in my sky at that time, and a star that has set isn't drawn.
@@ -21,6 +18,8 @@
    printing that number gives back the same text.
 5. A fainter star never has a larger dot.
 6. A mistake in my files is reported with its line, and never gives me a chart with parts missing.
+7. Every chart has its whole caption, once, inside the rim, and no star or line is moved or hidden
+   to make room for it.
 
 ## Other rules
 - Altitudes are geometric. Refraction, proper motion, nutation and aberration are left out, so a
@@ -44,6 +43,9 @@
 - Figures, and stars of magnitude 1.5 or brighter, are named where there's room. A name keeps clear
   of the rim, other lettering, lines, and dots of magnitude 4.5 or brighter, or else is left out.
   Its room is that of Latin, Greek or Cyrillic letters in Helvetica or Arial, and a guess for others.
-- The caption is by the N on a chart for the equator or north of it, and otherwise by the S.
+- The caption's usual place is by the N on a chart for the equator or north of it, and otherwise by
+  the S. If that isn't clear, as a name's has to be, its two lines move together to the nearest clear
+  place, on a grid of hundredths of the radius. If there's none, it stays in its usual place. It's
+  placed before the names, which keep clear of it.
 - In a browser, pointing at a dot shows its star's coordinates, magnitude, altitude and azimuth.
 - `--out` may not name an input.

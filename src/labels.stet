@@ -27,14 +27,17 @@ const cardinal_distance = 9400
 const caption_distance = 8600
 const caption_spacing = 320
 
+// A caption that has to move tries places this far apart, all over the disc.
+const caption_step = 100
+
 // The first-magnitude stars are named.
 const faintest_named: Magnitude = 1.5
 
-// A name may be printed under fainter dots than this, or a deep chart would have no room for any.
+// Lettering may be printed under fainter dots than this, or a deep chart would have no room for it.
 const faintest_avoided: Magnitude = 4.5
 
 pub fn for_chart(chart: Chart) -> List<Label> {
-  var placed = cardinal_points() + caption(chart), page = Layout.new()
+  var placed = cardinal_points(), page = Layout.new()
   for label in placed { page.ink(label.area()) }
   for dot in chart.dots {
     if dot.star.magnitude <= faintest_avoided { page.ink(dot_area(dot)) }
@@ -44,7 +47,13 @@ pub fn for_chart(chart: Chart) -> List<Label> {
     for path in outline.paths { page.ink_path(path) }
   }
 
-  // Stars choose first, from the brightest, since a figure's name has more places to go.
+  // The caption chooses before the names, since it can't be left out.
+  for line in place_caption(usual_caption(chart), page) {
+    page.ink(line.area())
+    placed.push(line)
+  }
+
+  // Stars choose next, from the brightest, since a figure's name has more places to go.
   named = chart.dots.filter(dot => dot.star.magnitude <= faintest_named)
   for dot in named.sorted_by(dot => dot.star.magnitude) {
     place_first(places_beside(dot), edit page, edit placed)
@@ -53,6 +62,29 @@ pub fn for_chart(chart: Chart) -> List<Label> {
   for outline in chart.outlines { place_first(places_within(outline), edit page, edit placed) }
 
   placed
+}
+
+// Moves the caption's lines together to the nearest clear place, if there is one.
+fn place_caption(usual: [Label], page: Layout) -> List<Label> {
+  areas = usual.map(line => line.area())
+  if areas.all(area => page.is_clear(area)) { return usual }
+
+  moves = caption_moves().sorted_by(((across, down)) => across * across + down * down)
+  (right, below) = moves.first_where(((across, down)) => {
+    areas.all(area => page.is_clear(Area { ..area, x: area.x + across, y: area.y + down }))
+  }) else return usual
+
+  usual.map(line => Label { ..line, x: line.x + right, y: line.y + below })
+}
+
+// These reach the whole disc, from either of the caption's usual places.
+fn caption_moves() -> List<(Int, Int)> {
+  var moves = List<(Int, Int)>()
+  for down in -2 * disc.radius..=2 * disc.radius by caption_step {
+    for across in -disc.radius..=disc.radius by caption_step { moves.push((across, down)) }
+  }
+
+  moves
 }
 
 // A name with no clear place is left out.
@@ -134,7 +166,7 @@ fn cardinal_points() -> List<Label> {
 }
 
 // Says where and when the chart is for, so that printed charts can be told apart.
-fn caption(chart: Chart) -> List<Label> {
+fn usual_caption(chart: Chart) -> List<Label> {
   var place = site_text(chart.observer)
   if chart.faintest is some(limit) { place.add(", to magnitude {limit}") }
 

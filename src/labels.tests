@@ -227,3 +227,77 @@ test "the caption and the names are clear of any stars and lines that are near i
   expect_whole_caption_inside_rim(drawn)
   expect_all_lettering_clear(drawn)
 }
+
+fn caption_places(drawn: Chart) -> List<(Int, Int)> {
+  caption_of(drawn).map(line => (line.x, line.y))
+}
+
+const usual_places: List<(Int, Int)> = [(0, -8760), (0, -8440)]
+
+// This is drawn at (0, -8540), on the caption's lower line.
+fn star_on_caption(magnitude: Magnitude) -> Star {
+  Star { name: "Spot", right_ascension: 241_105, declination: 32_400, magnitude }
+}
+
+test "the caption stays under a faint dot, and makes the shortest move from a brighter one" {
+  expect caption_places(from_the_pole([star_on_caption(4.6)])) == usual_places
+  expect caption_places(from_the_pole([star_on_caption(4.5)])) == [(0, -8260), (0, -7940)]
+}
+
+test "a star that --faintest leaves out doesn't move the caption" {
+  expect caption_places(from_the_pole([star_on_caption(3.0)], faintest: 2.9)) == usual_places
+}
+
+test "a name may use the place that the caption left" {
+  drawn = from_the_pole([star_on_caption(1.0)])
+  name = for_chart(drawn).filter(label => label.style is :star_name)[0]
+  expect usual_caption(drawn).any(line => overlap(line.area(), name.area()))
+}
+
+// The declinations of a row of stars that are drawn 1,000 apart, from the rim to the zenith.
+const rib_declinations = [
+  "02d56m15s", "09d16m15s", "16d15m37s", "23d57m08s", "32d22m42s",
+  "41d32m40s", "51d25m12s", "61d55m39s", "72d56m18s", "84d16m31s",
+]
+
+// Lines from the N to the S, which leave no gap as wide as the caption.
+fn caged_sky() -> Chart {
+  var star_list = "Top 06h41m50.5s +00d34m33s 3.0\nBottom 18h41m50.5s +00d34m33s 3.0\n"
+  var figure_list = ""
+  for hour in ["00", "12"] {
+    for i, declination in rib_declinations {
+      star_list.add("Rib {hour} {i} {hour}h41m50.5s +{declination} 3.0\n")
+      figure_list.add("Cage: Top, Rib {hour} {i}, Bottom\n")
+    }
+  }
+
+  list = catalog.parse(star_list)
+  from_the_pole(list.stars, figures.parse(figure_list, list))
+}
+
+test "a caption with no clear place stays in its usual one" {
+  drawn = caged_sky()
+  expect_whole_caption_inside_rim(drawn)
+  expect caption_places(drawn) == usual_places
+}
+
+test "the longest caption is inside the rim, even if it has no clear place" {
+  observer = Observer {
+    latitude: each(-89.9999, 89.9999),
+    longitude: -179.9999,
+    time: utc("9999-12-31T23:59:59.999999Z"),
+  }
+
+  faintest = Magnitude.units(Int.min_value())
+  expect_whole_caption_inside_rim(Chart { ..caged_sky(), observer, faintest })
+}
+
+test "the caption goes as far as it has to, from either usual place" {
+  latitude = each(-90.0, 90.0)
+  observer = Observer { latitude, longitude: 0.0, time: utc("2027-01-07T21:00:00Z") }
+  usual = usual_caption(chart.new(observer, [], [], none))
+  gap_y = each(-9000, 9000)
+  var page = Layout.new()
+  page.ink(Area { x: 0, y: -gap_y.sign() * 1000, half_width: 10_000, half_height: 9500 })
+  expect place_caption(usual, page).all(line => page.is_clear(line.area()))
+}

@@ -1,4 +1,4 @@
-// Keeps track of which parts of the disc are inked, so that a name can find a clear place.
+// Keeps track of which parts of the disc are inked, so that a label can find a clear place.
 import ./disc { Point }
 
 pub data Area { x: Int, y: Int, half_width: Size, half_height: Size }
@@ -7,7 +7,7 @@ pub data Area { x: Int, y: Int, half_width: Size, half_height: Size }
 pub const cell_size = 40
 const cells_across = 2 * disc.radius / cell_size + 1
 
-// Names keep inside the ticks on the rim.
+// Labels keep inside the ticks on the rim.
 const usable_radius = disc.radius - 250
 
 pub type Layout { is_inked: List<Bool> }

@@ -165,6 +165,12 @@ def check_lines(svg, figures):
     assert not outlines
 
 
+def check_caption(svg):
+    """Checks that the caption is in its usual place by the S, since this sky has no clear one."""
+    lines = [(*map(each.get, "xy"), each.text) for each in svg.findall(".//*[@font-size='230']")]
+    assert lines == [("0", "8522", "2027-01-07 12:30:15 UTC"), ("0", "8842", "33.87°S 151.21°E")]
+
+
 def main():
     rng = random.Random(1)
     stars = [random_star(rng, f"HIP {number}") for number in range(STAR_COUNT)]
@@ -181,6 +187,7 @@ def main():
     check_clipping(svg)
     check_dots(svg, stars)
     check_lines(svg, figures)
+    check_caption(svg)
 
 
 main()
