@@ -69,6 +69,38 @@ test "a mistake names its file and line, and leaves the old chart alone" with sc
   })
 }
 
+const sydney = "stars figures --lat -33.87 --lon 151.21 --time 2027-04-15T14:00:00Z"
+const capital_a_cen = "A Cen 11h34m45.7s -54d15m51s 4.6\n"
+const small_a_cen = "a Cen 14h23m02.2s -39d30m44s 4.4\n"
+const menkent = "Menkent 14h06m40.9s -36d22m12s 2.1\n"
+
+test "a figure that names a Cen isn't joined to A Cen" with scenarios {
+  with_tool(() => {
+    write_file("stars", capital_a_cen + menkent)
+    write_file("figures", "Centaurus: a Cen, Menkent\n")
+    expect run_command(sydney)
+      == refusal(1, `figures:1: the star list has no star named "a Cen", but it has "A Cen"`)
+  })
+}
+
+test "a list may have both a Cen and A Cen" with scenarios {
+  with_tool(() => {
+    write_file("stars", capital_a_cen + small_a_cen + menkent)
+    write_file("figures", "Centaurus: a Cen, Menkent\n")
+    page = run_command(sydney).stdout
+    expect page.contains(`<circle cx="1590" cy="2121" r="29.9"><title>A Cen: `)
+    expect page.contains(`<circle cx="-772" cy="550" r="32.1"><title>a Cen: `)
+    expect page.contains(`"M-772,550L-708,475L-644,399L-580,324L-517,249"><title>Centaurus<`)
+
+    write_file("figures", "# The Centaur\nCentaurus: a Cen, MENKENT\n")
+    expect run_command(sydney)
+      == refusal(1, `figures:2: the star list has no star named "MENKENT", but it has "Menkent"`)
+
+    write_file("stars", capital_a_cen + small_a_cen + menkent.replace("Menkent", "a   Cen"))
+    expect run_command(sydney) == refusal(1, `stars:3: there's already a star named "a Cen"`)
+  })
+}
+
 test "an input is never overwritten" with scenarios {
   with_tool(() => {
     expect run_command("{london} -o {each("stars", "./figures")}")
