@@ -84,3 +84,62 @@ test "a figure has every segment of its strokes, and no others" (generated: List
 
   expect outline(file_of(strokes)).map(figure => figure.lower_ascii()) == expected
 }
+
+// Ways to type a name. Those with the same `star` are one star's, and those with the same `letters`
+// differ at most in capitals.
+table Spelling       | text: Str      | star: Int | letters: Int {
+  small              | "a Cen"        | 1         | 1
+  spaced             | "a \t Cen"     | 1         | 1
+  capital            | "A Cen"        | 2         | 1
+  all_capitals       | "A CEN"        | 3         | 1
+  composed           | "\u{e9} Cen"   | 4         | 2
+  decomposed         | "e\u{301} Cen" | 4         | 2
+  capital_composed   | "\u{c9} Cen"   | 5         | 2
+  capital_decomposed | "E\u{301} Cen" | 5         | 2
+  unaccented         | "e Cen"        | 6         | 3
+  mu                 | "\u{3bc} Cen"  | 7         | 4
+  micro_sign         | "\u{b5} Cen"   | 7         | 4
+  capital_mu         | "\u{39c} Cen"  | 8         | 4
+}
+
+fn Spelling.tidy(self) -> Text { entries.tidy_name(@text) }
+
+fn list_of(spellings: [Spelling]) -> Catalog {
+  lines = spellings.map(spelling => "{spelling.text} 01h00m00.0s +10d00m00s 1\n")
+  catalog.parse("Anchor 02h00m00.0s +20d00m00s 1\n{lines.join("")}")
+}
+
+test "two names are refused in one list only if they're the same star's" {
+  first = each(Spelling.all)
+  second = each(Spelling.all)
+  expected = if first.star == second.star {
+    "3: there's already a star named \"{second.tidy()}\""
+  } else {
+    "no mistake"
+  }
+
+  expect helpers.mistake_from(() => { _ = list_of([first, second]) }) == expected
+}
+
+test "a figure joins the star that it names, or else is told of the first in other capitals" (
+  generated: List<Spelling>,
+  named: Spelling,
+  is_at_start: Bool,
+) {
+  var listed = List<Spelling>()
+  for spelling in generated {
+    if not listed.any(earlier => earlier.star == spelling.star) { listed.push(spelling) }
+  }
+
+  list = list_of(listed)
+  text = if is_at_start { "Post: {named.text}, Anchor" } else { "Post: Anchor, {named.text}" }
+  if listed.first_where(spelling => spelling.star == named.star) is some(same) {
+    segment = parse(text, list)[0].segments[0]
+    expect (if is_at_start { segment.start.name } else { segment.end.name }) == same.tidy()
+  } else {
+    alike = listed.first_where(spelling => spelling.letters == named.letters)
+    hint = alike.map(spelling => ", but it has \"{spelling.tidy()}\"") else ""
+    expect helpers.mistake_from(() => { _ = parse(text, list) })
+      == "1: the star list has no star named \"{named.tidy()}\"{hint}"
+  }
+}
