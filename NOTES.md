@@ -5,9 +5,6 @@
   So the cardinal points and the caption are inside the rim, and the corners of the page are empty.
 - **Which epoch are the star list's coordinates for?** SPEC.md doesn't say. We take J2000, as in its
   example and in today's catalogs, and precess them to the chart's date (about 0.4° in 2027).
-- **Should capitals tell two stars apart?** We take it that they don't, so that a figure can name a
-  star either way. But "a Cen" and "A Cen" are different stars. A list with both is refused, and if
-  it has only one, a figure that names the other is joined to that one.
 
 ## Rules that must always hold
 1. Every star is drawn where it is in my sky at that time, and a star that has set isn't drawn.
@@ -20,6 +17,7 @@
 6. A mistake in my files is reported with its line, and never gives me a chart with parts missing.
 7. Every chart has its whole caption, once, inside the rim, and no star or line is moved or hidden
    to make room for it.
+8. A figure joins only the stars that it names, capitals included.
 
 ## Other rules
 - Altitudes are geometric. Refraction, proper motion, nutation and aberration are left out, so a
@@ -31,8 +29,11 @@
 - `--faintest` keeps stars of exactly that magnitude, and never removes a line.
 - Dots stop growing at magnitude -5, and stop shrinking at 8.
 - `--size` scales the whole picture, with its dots and letters. A bare number is in pixels.
-- Names may have spaces, and match in capitals or not. Two stars can't share a name, and a star with
-  a comma in its name can't be in a figure.
+- Names may have spaces. Spacing makes no difference, nor does whether an accented letter is typed as
+  one character or two, or which form of a small letter is used, as with the micro sign and μ.
+- Two stars can't share a name, and a star with a comma in its name can't be in a figure.
+- If a figure names a star that the list has only in other capitals, the message gives the first
+  such name. Figures' own names match in capitals or not.
 - No word of a star's name may start like a coordinate, as 05h34m or +22d00m does, since that's
   taken for two lines run together.
 - A magnitude in hundredths, such as -1.46, is refused and not rounded.

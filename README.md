@@ -38,7 +38,8 @@ J2000 right ascension and declination with every digit written out, and its magn
     Imai    12h15m08.7s  -58d44m56s  2.8
 
 The figures file has a line for each stroke of the pen: the figure's name, and the stars that the
-stroke joins, in order.
+stroke joins, in order. Write each star with the list's own capitals, since `a Cen` and `A Cen` are
+different stars.
 
     Crux: Acrux, Gacrux
     Crux: Mimosa, Imai

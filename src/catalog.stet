@@ -26,7 +26,7 @@ pub fn parse(contents: [u8]) -> Catalog {
   var stars = List<Star>(), index_by_name = Map<Text, Size>()
   entries.each_entry(contents, (line, entry) => {
     star = parse_star(line, entry)
-    key = unicode.name_key(star.name)
+    key = key_with_capitals(star.name)
     if index_by_name.has(key) {
       fail Mistake { line, message: "there's already a star named \"{star.name}\"" }
     }
@@ -38,9 +38,33 @@ pub fn parse(contents: [u8]) -> Catalog {
   Catalog { stars, index_by_name }
 }
 
-// Finds a star by its name, in capitals or not.
+// Finds a star by its name, with the list's own capitals: a Cen and A Cen are different stars.
 pub fn Catalog.find(self, name: Str) -> read Star? {
-  @stars[try @index_by_name.get(unicode.name_key(name))]
+  @stars[try @index_by_name.get(key_with_capitals(name))]
+}
+
+// Finds the first star with this name, in capitals or not. It searches the whole list.
+pub fn Catalog.find_in_any_capitals(self, name: Str) -> read Star? {
+  key = unicode.name_key(name)
+  @stars.first_where(star => unicode.name_key(star.name) == key)
+}
+
+// Like `unicode.name_key`, but it keeps capitals. Small letters are still folded, since some have
+// two forms: a keyboard's micro sign is the μ of μ Cep.
+fn key_with_capitals(name: Str) -> Text {
+  if name.is_ascii() { return name }
+
+  var key = ""
+  for letter in unicode.nfd(name).chars {
+    if unicode.is_lower(letter) {
+      // Cherokee folds to its capitals, so folding alone isn't enough.
+      key.add(unicode.lower_simple(unicode.fold_full("{letter}")))
+    } else {
+      key.push_char(letter)
+    }
+  }
+
+  key
 }
 
 fn parse_star(line: Int, entry: Str) -> Star {

@@ -20,10 +20,23 @@ test "a star list is read in order" {
   ]
 }
 
-test "a star is found by its name, in capitals or not" {
+test "a star is found by its name, with the list's own capitals" {
   list = parse(sample)
-  expect list.find("rigil KENTAURUS")?.declination == -219_002
+  expect list.find("Rigil Kentaurus")?.declination == -219_002
+  expect list.find("rigil KENTAURUS") is none
   expect list.find("Rigil") is none
+}
+
+// Unicode's last letter with a capital is U+1E943.
+test "in any script, a key tells a letter from its capital, and from other letters" {
+  for code in 0x21..=0x1e943 {
+    letter = Char.of(u32(code)) else continue
+    small = unicode.lower_char(letter)
+    if small == letter and not unicode.is_lower(letter) { continue }
+    key = key_with_capitals("{letter}")
+    expect small == letter or key != key_with_capitals("{small}")
+    expect unicode.name_key(key) == unicode.name_key("{letter}")
+  }
 }
 
 test "a star is found in lists that were joined, each with its byte-order mark" {
@@ -46,7 +59,7 @@ test "a mistake is reported with its line" {
     == `5: expected a declination like +22d00m52s, but found "16d42m58s"`
   expect mistake_in("A 06h45m08.9s -16d42m58s -1.46")
     == `5: expected a magnitude in tenths like -1.5, but found "-1.46"`
-  expect mistake_in("SIRIUS 06h45m08.9s -16d42m58s 1") == `5: there's already a star named "SIRIUS"`
+  expect mistake_in("Sirius 06h45m08.9s -16d42m58s 1") == `5: there's already a star named "Sirius"`
 }
 
 test "two stars on one line are a mistake" {

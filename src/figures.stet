@@ -39,8 +39,8 @@ fn parse_stroke(line: Int, stroke: Str, stars: Catalog) -> List<Segment> {
 
   var segments = List<Segment>()
   for i in 1..names.size {
-    start = stars.find(names[i - 1]) else fail unknown_star(line, names[i - 1])
-    end = stars.find(names[i]) else fail unknown_star(line, names[i])
+    start = stars.find(names[i - 1]) else fail unknown_star(line, names[i - 1], stars)
+    end = stars.find(names[i]) else fail unknown_star(line, names[i], stars)
     if are_opposite(start, end) {
       message = "no one line joins \"{start.name}\" and \"{end.name}\", which are exactly opposite"
       fail Mistake { line, message }
@@ -52,8 +52,10 @@ fn parse_stroke(line: Int, stroke: Str, stars: Catalog) -> List<Segment> {
   segments
 }
 
-fn unknown_star(line: Int, name: Str) -> Mistake {
-  Mistake { line, message: "the star list has no star named \"{name}\"" }
+fn unknown_star(line: Int, name: Str, stars: Catalog) -> Mistake {
+  var message = "the star list has no star named \"{name}\""
+  if stars.find_in_any_capitals(name) is some(star) { message.add(", but it has \"{star.name}\"") }
+  Mistake { line, message }
 }
 
 fn are_opposite(a: Star, b: Star) -> Bool {

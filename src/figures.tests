@@ -18,7 +18,7 @@ fn outline(text: Str) -> List<Text> {
 }
 
 test "a stroke joins each star to the next, and strokes with one name make one figure" {
-  expect outline("Big  Kite: A, b,Big   C  # top\nPost: B, North\n\nbig kite: B, South")
+  expect outline("Big  Kite: A, B,Big   C  # top\nPost: B, North\n\nbig kite: B, South")
     == ["Big Kite: A-B; B-Big C; B-South", "Post: B-North"]
 }
 
@@ -47,7 +47,15 @@ test "exactly opposite stars can't be joined" {
 }
 
 type Shape = kite | post | hook
-type Member = a | b | north | south | unlisted
+
+table Member | star: Str {
+  a          | "A"
+  b          | "B"
+  north      | "North"
+  south      | "South"
+  unlisted   | "Z"
+}
+
 type Stroke { shape: Shape, members: List<Member> } where members.size <= 5
 
 fn is_mistake(stroke: Stroke) -> Bool {
@@ -58,7 +66,7 @@ fn is_mistake(stroke: Stroke) -> Bool {
 
 fn file_of(strokes: [Stroke]) -> Text {
   strokes
-    .map(stroke => "{stroke.shape.name}: {stroke.members.map(each => each.name).join(", ")}")
+    .map(stroke => "{stroke.shape.name}: {stroke.members.map(each => each.star).join(", ")}")
     .join("\n")
 }
 
@@ -75,14 +83,14 @@ test "a figure has every segment of its strokes, and no others" (generated: List
     var pairs = List<Text>()
     for stroke in strokes.filter(each => each.shape == shape) {
       for i in 1..stroke.members.size {
-        pairs.push("{stroke.members[i - 1].name}-{stroke.members[i].name}")
+        pairs.push("{stroke.members[i - 1].star}-{stroke.members[i].star}")
       }
     }
 
     "{shape.name}: {pairs.join("; ")}"
   })
 
-  expect outline(file_of(strokes)).map(figure => figure.lower_ascii()) == expected
+  expect outline(file_of(strokes)) == expected
 }
 
 // Ways to type a name. Those with the same `star` are one star's, and those with the same `letters`
