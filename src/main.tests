@@ -101,6 +101,33 @@ test "a list may have both a Cen and A Cen" with scenarios {
   })
 }
 
+test "a list that ends in a magnitude's point is refused" with scenarios {
+  with_tool(() => {
+    write_file("stars", "Pollux 07h45m18.9s +28d01m34s 1.1\nCastor 07h34m36.0s +31d53m18s 1.")
+    write_file("figures", "")
+    expect run_command(london)
+      == refusal(1, `stars:2: expected a magnitude in tenths like -1.5, but found "1."`)
+  })
+}
+
+test "a whole magnitude is accepted, and a figure's own name may change its capitals"
+    with scenarios {
+  with_tool(() => {
+    crux = """
+      Acrux  12h26m35.9s -63d05m57s 1
+      Gacrux 12h31m10.0s -57d06m48s 1.6
+      Mimosa 12h47m43.3s -59d41m20s 1.3
+      Imai   12h15m08.7s -58d44m56s 2.8
+      """
+    write_file("stars", crux)
+    write_file("figures", "Crux: Acrux, Gacrux\nCRUX: Mimosa, Imai\n")
+    page = run_command(sydney).stdout
+    expect page.contains(`r="87.0"><title>Acrux: 12h26m35.9s -63d05m57s, magnitude 1.0,`)
+    expect page.contains(`L811,2156M570,2351L702,2351L834,2351L965,2349"><title>Crux<`)
+    expect not page.contains("CRUX")
+  })
+}
+
 test "an input is never overwritten" with scenarios {
   with_tool(() => {
     expect run_command("{london} -o {each("stars", "./figures")}")
