@@ -157,3 +157,20 @@ test "a catalog's designation isn't taken for a coordinate" {
   name = each("52h2 Sgr", "23h UMa", "h3945", "BD +28d4211", "1H 0707-495", "2MASS J0523-1403")
   expect parse("{name} 06h45m08.9s -16d42m58s 1.5").stars.map(star => star.name) == [name]
 }
+
+// Nothing can tell 1.6 that was cut to 1 from a magnitude that was written as 1.
+test "a line that's cut short anywhere is a mistake, unless it ends in a whole magnitude" (
+  right_ascension: RightAscension,
+  declination: Declination,
+  magnitude: Magnitude,
+) {
+  whole = line_for(Star { name: "Alpha Gem A", right_ascension, declination, magnitude })
+  magnitude_starts = whole.size - magnitude.text().size
+  for size in 1..whole.size {
+    is_whole_number = size > magnitude_starts and whole[magnitude_starts..size].to_int() is not none
+    expected = if is_whole_number { "no mistake" } else { "5: " }
+    for ending in ["", "\r\n", " # a comment", "\nVega 18h36m56.3s +38d47m01s 0.0"] {
+      expect mistake_in("{whole[..size]}{ending}").starts_with(expected)
+    }
+  }
+}
