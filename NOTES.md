@@ -37,6 +37,7 @@
 - No word of a star's name may start like a coordinate, as 05h34m or +22d00m does, since that's
   taken for two lines run together.
 - A magnitude in hundredths, such as -1.46, is refused and not rounded.
+- A star's magnitude that ends in its point, such as `1.`, is a mistake. A whole one is accepted.
 - Lines end in LF or CR LF. Any other break between two lines, such as a CR alone or U+2028, is a
   mistake.
 - A byte-order mark is ignored wherever it is, so files can be joined.

@@ -90,9 +90,14 @@ fn parse_star(line: Int, entry: Str) -> Star {
       else fail bad_field(line, words[at], "a right ascension like 05h34m31.9s"),
     declination: coordinates.parse_declination(words[at + 1])
       else fail bad_field(line, words[at + 1], "a declination like +22d00m52s"),
-    magnitude: Magnitude.read(words[at + 2])
+    magnitude: parse_magnitude(words[at + 2])
       else fail bad_field(line, words[at + 2], "a magnitude in tenths like -1.5"),
   }
+}
+
+// `read` takes "1." for 1.0, but in a list that's a line that was cut short.
+fn parse_magnitude(word: Str) -> Magnitude? {
+  if word.ends_with(".") { none } else { Magnitude.read(word) }
 }
 
 fn bad_field(line: Int, found: Str, expected: Str) -> Mistake {
