@@ -61,6 +61,8 @@ Proved:
   ten-thousandth of the radius, where the segment meets the horizon, to within two ten-thousandths in
   each coordinate.
 - A fainter star never has a larger dot. From magnitude -5 to 8, it has a smaller one.
+- A chart's lettering has both lines of the caption, once. If they move, they move together, and keep
+  their words and size.
 - The SVG has a circle for each dot, with its center and radius, and a separate stroke for each path,
   through all of its points in order.
 - The command draws that chart for the site, time and faintest magnitude that it was given, from the
@@ -77,7 +79,11 @@ Only tested:
 - The rest of the SVG: that it has no other dots or lines, that the whole disc is in view, and that
   the width of dots, lines and letters is clipped to the horizon.
 - Splitting the files into lines and fields, finding their mistakes and the line of each, and joining
-  stars into figures. Both readers are compared with simple models, on generated files.
+  stars into figures by their names, capitals included. Both readers are compared with simple models,
+  on generated files.
+- The caption's words, that it's inside the rim, that it takes the nearest clear place, and that the
+  lettering is written into the SVG. That the samples always leave it a clear place is tested at
+  generated sites and times.
 - The placing of names, and that they have room for Arial's Latin, Greek and Cyrillic letters.
 - Reading the options, and the exit codes.
 - The steps after the SVG is put together: replacing the characters that XML forbids, and printing the

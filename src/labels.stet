@@ -37,8 +37,12 @@ const faintest_named: Magnitude = 1.5
 const faintest_avoided: Magnitude = 4.5
 
 pub fn for_chart(chart: Chart) -> List<Label> {
-  var placed = cardinal_points(), page = Layout.new()
-  for label in placed { page.ink(label.area()) }
+  // Every chart has its whole caption, once.
+  claim is_moved_whole(result.filter(label => label.style is :caption), usual_caption(chart))
+
+  cardinals = cardinal_points()
+  var page = Layout.new(), names = List<Label>()
+  for label in cardinals { page.ink(label.area()) }
   for dot in chart.dots {
     if dot.star.magnitude <= faintest_avoided { page.ink(dot_area(dot)) }
   }
@@ -48,24 +52,46 @@ pub fn for_chart(chart: Chart) -> List<Label> {
   }
 
   // The caption chooses before the names, since it can't be left out.
-  for line in place_caption(usual_caption(chart), page) {
-    page.ink(line.area())
-    placed.push(line)
-  }
+  caption = place_caption(usual_caption(chart), page)
+  for line in caption { page.ink(line.area()) }
 
   // Stars choose next, from the brightest, since a figure's name has more places to go.
   named = chart.dots.filter(dot => dot.star.magnitude <= faintest_named)
   for dot in named.sorted_by(dot => dot.star.magnitude) {
-    place_first(places_beside(dot), edit page, edit placed)
+    invariant every name in names { name.style is not :caption }
+
+    place_first(places_beside(dot), edit page, edit names)
   }
 
-  for outline in chart.outlines { place_first(places_within(outline), edit page, edit placed) }
+  for outline in chart.outlines {
+    invariant every name in names { name.style is not :caption }
 
-  placed
+    place_first(places_within(outline), edit page, edit names)
+  }
+
+  prove cardinals.filter(label => label.style is :caption).is_empty()
+  prove names.filter(label => label.style is :caption).is_empty()
+  prove caption.size == 2 and every line in caption { line.style is :caption }
+  prove caption.filter(label => label.style is :caption) == caption
+  prove (cardinals + caption).filter(label => label.style is :caption) == caption
+  prove (cardinals + caption + names).filter(label => label.style is :caption) == caption
+  cardinals + caption + names
+}
+
+// Both lines keep their words and size, and move by the same amount, if at all.
+spec fn is_moved_whole(lines: [Label], usual: [Label]) -> Bool {
+  lines.size == usual.size and every i, line in lines {
+    line.text == usual[i].text
+      and line.style == usual[i].style
+      and line.x - usual[i].x == lines[0].x - usual[0].x
+      and line.y - usual[i].y == lines[0].y - usual[0].y
+  }
 }
 
 // Moves the caption's lines together to the nearest clear place, if there is one.
 fn place_caption(usual: [Label], page: Layout) -> List<Label> {
+  claim is_moved_whole(result, usual)
+
   areas = usual.map(line => line.area())
   if areas.all(area => page.is_clear(area)) { return usual }
 
@@ -89,6 +115,8 @@ fn caption_moves() -> List<(Int, Int)> {
 
 // A name with no clear place is left out.
 fn place_first(choices: [Label], edit page: Layout, edit placed: List<Label>) {
+  claim every label in placed { (old placed).has(label) or choices.has(label) }
+
   label = choices.first_where(choice => page.is_clear(choice.area())) else return
   page.ink(label.area())
   placed.push(label)
@@ -139,6 +167,8 @@ fn places_beside(dot: Dot) -> List<Label> {
 
 // In the middle of what shows of the figure, and then on wider and wider rings around that.
 fn places_within(outline: Outline) -> List<Label> {
+  claim every place in result { place.style is :figure_name }
+
   points = outline.paths.flat_map(path => path)
   x = points.sum(point => point.x) / points.size
   y = points.sum(point => point.y) / points.size
