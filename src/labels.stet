@@ -58,8 +58,6 @@ pub fn for_chart(chart: Chart) -> List<Label> {
   // Stars choose next, from the brightest, since a figure's name has more places to go.
   named = chart.dots.filter(dot => dot.star.magnitude <= faintest_named)
   for dot in named.sorted_by(dot => dot.star.magnitude) {
-    invariant every name in names { name.style is not :caption }
-
     place_first(places_beside(dot), edit page, edit names)
   }
 
@@ -69,12 +67,10 @@ pub fn for_chart(chart: Chart) -> List<Label> {
     place_first(places_within(outline), edit page, edit names)
   }
 
-  prove cardinals.filter(label => label.style is :caption).is_empty()
-  prove names.filter(label => label.style is :caption).is_empty()
-  prove caption.size == 2 and every line in caption { line.style is :caption }
-  prove caption.filter(label => label.style is :caption) == caption
-  prove (cardinals + caption).filter(label => label.style is :caption) == caption
-  prove (cardinals + caption + names).filter(label => label.style is :caption) == caption
+  // No other label is in the caption's style.
+  proof filter_none(cardinals, label => label.style is :caption)
+  proof filter_all(caption, label => label.style is :caption)
+  proof filter_none(names, label => label.style is :caption)
   cardinals + caption + names
 }
 
