@@ -1,14 +1,11 @@
 # Notes
 
 ## Open questions
-- **Does "nothing is drawn outside the horizon circle" cover lettering?** We take it that it does.
-  So the cardinal points and the caption are inside the rim, and the corners of the page are empty.
-- **Which epoch are the star list's coordinates for?** SPEC.md doesn't say. We take J2000, as in its
-  example and in today's catalogs, and precess them to the chart's date (about 0.4° in 2027).
+None.
 
 ## Rules that must always hold
 1. Every star is drawn where it is in my sky at that time, and a star that has set isn't drawn.
-2. Nothing is drawn outside the horizon circle.
+2. Nothing is drawn outside the horizon circle, not even lettering.
 3. A constellation line is drawn wherever it's above the horizon. One that crosses the horizon is
    cut at altitude zero, and its visible part ends on the rim.
 4. A right ascension such as 05h34m31.9s is read as a whole number of tenths of seconds, and
@@ -20,8 +17,6 @@
 8. A figure joins only the stars that it names, capitals included.
 
 ## Other rules
-- Altitudes are geometric. Refraction, proper motion, nutation and aberration are left out, so a
-  chart for thousands of years from now is only a rough one.
 - The projection is stereographic. Dashed rings mark altitudes of 30° and 60°, a cross the zenith,
   and ticks every 10° of azimuth.
 - A star exactly on the horizon is up. A dot that would reach past the rim is clipped there.
@@ -36,8 +31,6 @@
   such name. Figures' own names match in capitals or not.
 - No word of a star's name may start like a coordinate, as 05h34m or +22d00m does, since that's
   taken for two lines run together.
-- A magnitude in hundredths, such as -1.46, is refused and not rounded.
-- A star's magnitude that ends in its point, such as `1.`, is a mistake. A whole one is accepted.
 - Lines end in LF or CR LF. Any other break between two lines, such as a CR alone or U+2028, is a
   mistake.
 - A byte-order mark is ignored wherever it is, so files can be joined.

@@ -30,12 +30,15 @@ if the chart couldn't be written.
 ## The files
 
 Both are UTF-8 text, and `#` starts a comment. The star list has a line for each star: its name, its
-J2000 right ascension and declination with every digit written out, and its magnitude in tenths.
+J2000 right ascension and declination with every digit written out, and its magnitude.
 
     Acrux   12h26m35.9s  -63d05m57s  0.8
     Gacrux  12h31m10.0s  -57d06m48s  1.6
     Mimosa  12h47m43.3s  -59d41m20s  1.3
     Imai    12h15m08.7s  -58d44m56s  2.8
+
+A magnitude is written to a tenth, as `1.5`, or as a whole number, as `1`. One in hundredths, such as
+`-1.46`, is refused and not rounded, and so is one that ends in its point, such as `1.`.
 
 The figures file has a line for each stroke of the pen: the figure's name, and the stars that the
 stroke joins, in order. Write each star with the list's own capitals, since `a Cen` and `A Cen` are
@@ -46,6 +49,18 @@ different stars.
 
 samples/ has about 200 bright stars and their figures, for trying the program. They were written
 from memory, and haven't been checked against a published catalog.
+
+## Limits
+
+- Refraction is left out, so a star up to about half a degree below the horizon may be seen in the
+  sky, but isn't drawn.
+- Stars are precessed from J2000 to the chart's date, but proper motion, nutation and aberration are
+  left out. A chart for a year that's thousands of years away is only a rough one, and comes with no
+  warning.
+- Two kinds of damage to a star list aren't caught. A line that's cut to a whole magnitude, such as
+  `1.6` to `1`, is read with that magnitude. A line that runs into the next before its first
+  coordinate is recognizable, as in `Vega 18h3Deneb 20h41m25.9s ...`, becomes part of the next star's
+  name.
 
 ## What's proved, and what's tested
 
@@ -81,9 +96,9 @@ Only tested:
 - Splitting the files into lines and fields, finding their mistakes and the line of each, and joining
   stars into figures by their names, capitals included. Both readers are compared with simple models,
   on generated files.
-- The caption's words, that it's inside the rim, that it takes the nearest clear place, and that the
-  lettering is written into the SVG. That the samples always leave it a clear place is tested at
-  generated sites and times.
+- The caption's words, that it's inside the rim, that it takes the nearest clear place of those that
+  are tried, and that the lettering is written into the SVG. That the samples always leave it a clear
+  place is tested at generated sites and times.
 - The placing of names, and that they have room for Arial's Latin, Greek and Cyrillic letters.
 - Reading the options, and the exit codes.
 - The steps after the SVG is put together: replacing the characters that XML forbids, and printing the
