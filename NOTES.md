@@ -15,6 +15,10 @@ None.
 7. Every chart has its whole caption, once, inside the rim, and no star or line is moved or hidden
    to make room for it.
 8. A figure joins only the stars that it names, capitals included.
+9. With `--planets`, every body that's up and bright enough is drawn and named once, inside the rim,
+   and one that has set isn't drawn.
+10. The Moon's lit side faces the Sun.
+11. Adding `--planets` never moves, hides or removes a star or a line.
 
 ## Other rules
 - The projection is stereographic. Dashed rings mark altitudes of 30° and 60°, a cross the zenith,
@@ -39,8 +43,33 @@ None.
   of the rim, other lettering, lines, and dots of magnitude 4.5 or brighter, or else is left out.
   Its room is that of Latin, Greek or Cyrillic letters in Helvetica or Arial, and a guess for others.
 - The caption's usual place is by the N on a chart for the equator or north of it, and otherwise by
-  the S. If that isn't clear, as a name's has to be, its two lines move together to the nearest clear
+  the S. If that isn't clear, as a name's has to be, its lines move together to the nearest clear
   place, on a grid of hundredths of the radius. If there's none, it stays in its usual place. It's
   placed before the names, which keep clear of it.
 - In a browser, pointing at a dot shows its star's coordinates, magnitude, altitude and azimuth.
 - `--out` may not name an input.
+
+## Other rules, with `--planets`
+- A body is drawn if its center is up, within 0.3° of where it's seen from the site, without
+  refraction. What would reach past the rim is clipped there, even if it's the Moon's lit side.
+- A planet's dot follows the stars' scale, and has a thin ring. Its magnitude is rounded to a tenth
+  before `--faintest` is applied. `--faintest` never leaves out the Sun or the Moon.
+- The Sun and the Moon are discs of one size, larger than any dot. The Moon's lit part is the paler,
+  and faces along the great circle to the Sun, even if that has set.
+- Bodies are drawn under everything else, and in lighter inks, so that a star, a line or a letter
+  shows on top of one. The Sun is lowest, then the Moon, and then the planets from the brightest.
+- Pointing at a body shows its name, altitude and azimuth, and a planet's magnitude.
+- The caption's third line begins `Daylight` if the Sun's center is at 0° or higher, `Civil twilight`
+  from -6°, `Nautical twilight` from -12°, `Astronomical twilight` from -18°, and otherwise `Night`.
+- That line gives the Moon's whole percentage lit, even if it's down. It's `waxing` from new to full,
+  and otherwise `waning`. Both are as seen from the Earth's center, as in an almanac.
+- The caption and all names keep clear of the bodies, however faint. A caption with no clear place
+  takes the nearest one that's clear of the bodies and the cardinal letters.
+- Bodies are named after the caption is placed, in the order that they're drawn, and before stars and
+  figures. With no room beside its body, a name takes the nearest clear place on the caption's grid,
+  with a thin pointer. The pointer may cross what's already there, and later names keep clear of it.
+- A body's name with no clear place anywhere is printed near the body, among the stars and lines, but
+  clear of the rim, the bodies and other lettering.
+- A time outside the UTC years 1900 to 2050 exits with 2, before the files are read.
+- A star with exactly a body's name, such as `Mars`, is a mistake on its line, even if it has set.
+  `MARS` and `Mars 2027` aren't, and nor is a figure with such a name.
