@@ -1,6 +1,7 @@
 // Helpers that several modules' tests share.
 import time
 import ./entries { Mistake }
+import ./sky { Observer }
 
 pub fn utc(text: Str) -> Moment { time.parse(text) else panic("a test's time is valid") }
 
@@ -8,4 +9,24 @@ pub fn utc(text: Str) -> Moment { time.parse(text) else panic("a test's time is 
 pub fn mistake_from(parse: fn() fails Mistake) -> Text {
   parse() catch mistake { return "{mistake.line}: {mistake.message}" }
   "no mistake"
+}
+
+pub fn london(time: Str) -> Observer {
+  Observer { latitude: 51.48, longitude: -0.1, time: utc(time) }
+}
+
+// The Moon is 41% lit, and Mars is near Jupiter.
+pub fn march_evening() -> Observer { london("2027-03-14T21:00:00Z") }
+
+// The Moon would be up from the Earth's center, but isn't yet from the site.
+pub fn before_moonrise() -> Observer { london("2027-01-26T22:27:00Z") }
+
+// Jupiter and Saturn are a tenth of a degree apart, from Sydney.
+pub fn conjunction() -> Observer {
+  Observer { latitude: -33.87, longitude: 151.21, time: utc("2020-12-21T21:00:00+11:00") }
+}
+
+// The Sun is totally eclipsed, from Luxor.
+pub fn eclipse() -> Observer {
+  Observer { latitude: 25.69, longitude: 32.64, time: utc("2027-08-02T10:05:00Z") }
 }

@@ -25,11 +25,19 @@ pub fn Sky.new(observer: Observer) -> Sky {
 // Returns the unit vector toward the star with these J2000 coordinates.
 pub fn Sky.direction(self, right_ascension: RightAscension, declination: Declination) -> Direction {
   rotated = @from_j2000.rotate(
-    equatorial(F64(right_ascension) * 360.0 / F64(tenths_per_day), F64(declination) / 3600.0)
+    unit_vector(F64(right_ascension) * 360.0 / F64(tenths_per_day), F64(declination) / 3600.0)
   )
 
   if rotated.z.abs() < rounding_error { Vec3.of(rotated.xy(), 0.0) } else { rotated }
 }
+
+// Turns a vector from the frame of the J2000 ecliptic into the horizon frame.
+pub fn Sky.from_ecliptic(self, vector: Vec3<F64>) -> Vec3<F64> {
+  @from_j2000.times(Quat.from_euler(:zxz, 0.0, obliquity.to_radians(), 0.0)).rotate(vector)
+}
+
+// The angle between the ecliptic and the equator at J2000, in degrees.
+const obliquity = 23.43928
 
 // The rotations can leave a star that's exactly on the horizon up to this far from it.
 const rounding_error = 1e-14
@@ -47,10 +55,11 @@ pub fn azimuth(direction: Direction) -> F64 {
   direction.x.atan2(direction.y).to_degrees().floor_mod(360.0)
 }
 
-// Both angles are in degrees. The x axis is toward the equinox, and z toward the north pole.
-fn equatorial(right_ascension: F64, declination: F64) -> Vec3<F64> {
-  tilt = space.direction_from_degrees(declination)
-  Vec3.of(space.direction_from_degrees(right_ascension) * tilt.x, tilt.y)
+// Takes degrees around and north of the equator, or of the ecliptic. The x axis is toward the
+// equinox, and z toward the north pole.
+pub fn unit_vector(around: F64, north: F64) -> Vec3<F64> {
+  tilt = space.direction_from_degrees(north)
+  Vec3.of(space.direction_from_degrees(around) * tilt.x, tilt.y)
 }
 
 // The Unix time of 2000-01-01T12:00:00Z.
@@ -60,6 +69,8 @@ const days_per_century = 36_525.0
 fn days_since_j2000(time: Moment) -> F64 {
   F64(time.micros() - j2000_seconds * 1_000_000) / 86_400e6
 }
+
+pub fn centuries_since_j2000(time: Moment) -> F64 { days_since_j2000(time) / days_per_century }
 
 // The right ascension that's on Greenwich's meridian, in degrees.
 fn greenwich_sidereal_time(time: Moment) -> F64 {
@@ -71,7 +82,7 @@ fn greenwich_sidereal_time(time: Moment) -> F64 {
 
 // Turns J2000 directions into those of the equator and equinox at `time` (IAU 1976).
 fn precession(time: Moment) -> Quat<F64> {
-  t = days_since_j2000(time) / days_per_century
+  t = centuries_since_j2000(time)
   zeta = from_arcseconds(t * (2306.2181 + t * (0.30188 + t * 0.017998)))
   theta = from_arcseconds(t * (2004.3109 - t * (0.42665 + t * 0.041833)))
   z = from_arcseconds(t * (2306.2181 + t * (1.09468 + t * 0.018203)))

@@ -12,7 +12,7 @@ test "Venus from Washington matches Meeus's example 13.b" {
     time: utc("1987-04-10T19:21:00Z"),
   }
 
-  venus = horizon_rotation(observer).rotate(equatorial(347.3193375, -6.719892))
+  venus = horizon_rotation(observer).rotate(unit_vector(347.3193375, -6.719892))
 
   // The book allows for nutation, which is 0.001° here, and measures azimuth from the south.
   expect altitude(venus).is_near(15.1249, 0.002)
@@ -20,8 +20,8 @@ test "Venus from Washington matches Meeus's example 13.b" {
 }
 
 test "Theta Persei precesses as in Meeus's example 21.b" {
-  moved = precession(utc("2028-11-13T04:33:36Z")).rotate(equatorial(41.054063, 49.227750))
-  expect (moved - equatorial(41.547214, 49.348483)).length() < 1e-7
+  moved = precession(utc("2028-11-13T04:33:36Z")).rotate(unit_vector(41.054063, 49.227750))
+  expect (moved - unit_vector(41.547214, 49.348483)).length() < 1e-7
 }
 
 test "the north celestial pole is due north, as high as the latitude" {
