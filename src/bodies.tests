@@ -43,3 +43,25 @@ test "the Moon is in front of the Sun, where an eclipse is total" {
   observer = Observer { latitude, longitude, time: helpers.utc(time) }
   expect degrees_between(Body.moon.direction(observer), Body.sun.direction(observer)) < 0.1
 }
+
+test "a planet's magnitude is within 0.3" {
+  (body, time, expected) = each(
+    (Body.mars, "2027-03-14T21:00:00Z", -0.8),
+    (Body.jupiter, "2027-03-14T21:00:00Z", -2.5),
+    (Body.mercury, "2020-02-10T14:00:00Z", -0.6),  // at its greatest elongation
+    (Body.venus, "2020-04-28T00:00:00Z", -4.7),    // at its brightest
+    (Body.venus, "2021-03-26T00:00:00Z", -3.9),    // beyond the Sun
+    (Body.mars, "2003-08-28T18:00:00Z", -2.9),     // at its nearest
+    (Body.mars, "2019-09-02T00:00:00Z", 1.7),      // beyond the Sun
+    (Body.saturn, "2002-12-17T17:00:00Z", -0.5),   // at opposition, with its rings wide open
+    (Body.saturn, "2025-09-21T06:00:00Z", 0.6),    // at opposition, with its rings edge on
+    (Body.uranus, "2020-10-31T16:00:00Z", 5.7),
+    (Body.neptune, "2020-09-11T20:00:00Z", 7.8),
+  )
+  magnitude = body.magnitude(helpers.utc(time)) else panic("a planet has a magnitude")
+  expect (F64(magnitude.units) / 10.0).is_near(expected, 0.3)
+}
+
+test "only the planets have magnitudes" {
+  expect Body.all.filter(body => body.magnitude(eclipse().time) is none) == [:sun, :moon]
+}
