@@ -31,7 +31,7 @@ pub fn Body.direction(self, observer: Observer) -> Direction {
 }
 
 // From the Earth's center.
-fn Body.position(self, time: Moment) -> Position {
+pub fn Body.position(self, time: Moment) -> Position {
   centuries = sky.centuries_since_j2000(time)
   if self is :moon { return orbits.moon_position(centuries) }
   sun = -Orbit.earth.position(centuries)

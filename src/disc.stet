@@ -87,3 +87,12 @@ pub fn project(direction: Direction) -> Point {
 
   polar(distance_at(sky.altitude(direction)), sky.azimuth(direction))
 }
+
+// Which way the great circle from one unit vector to another sets out on the chart, in degrees
+// clockwise from the top. That's seldom straight toward the other, which needn't even be up.
+pub fn bearing(from: Direction, to: Direction) -> F64 {
+  // A direction is drawn at xy / (1 + z), and this is how that changes along the tangent.
+  tangent = to - from * to.dot(from)
+  step = tangent.xy() * (1.0 + from.z) - from.xy() * tangent.z
+  (-step.x).atan2(step.y).to_degrees().floor_mod(360.0)
+}

@@ -30,3 +30,6 @@ pub fn conjunction() -> Observer {
 pub fn eclipse() -> Observer {
   Observer { latitude: 25.69, longitude: 32.64, time: utc("2027-08-02T10:05:00Z") }
 }
+
+// In Unix time, from the start of 1900 to the end of 2050.
+pub type PlanetSecond = Int where -2_208_988_800 <= it < 2_556_144_000
