@@ -3,6 +3,7 @@ import ./catalog { Star }
 import ./disc { Point }
 import ./figures { Figure, Segment }
 import ./magnitudes { DotRadius, Magnitude }
+import ./marks { Mark }
 import ./segments
 import ./sky { Direction, Observer, Sky }
 
@@ -16,6 +17,8 @@ pub data Chart {
   faintest: Magnitude?,
   dots: List<Dot>,
   outlines: List<Outline>,
+  has_planets: Bool,
+  marks: List<Mark>,
 }
 
 // Whether the chart shows this sky, and nothing else.
@@ -84,13 +87,26 @@ spec fn are_outlines_of(outlines: [Outline], view: Sky, figures: [Figure]) -> Bo
     and every i, figure in showing { is_outline_of(outlines[i], view, figure) }
 }
 
-// `faintest` only limits the dots. A figure keeps its shape, even if some of its stars are left
-// out.
-pub fn new(observer: Observer, stars: [Star], figures: [Figure], faintest: Magnitude?) -> Chart {
+// `faintest` only limits the dots, the planets' among them. A figure keeps its shape, even if some
+// of its stars are left out.
+pub fn new(
+  observer: Observer,
+  stars: [Star],
+  figures: [Figure],
+  faintest: Magnitude?,
+  has_planets: Bool = false,
+) -> Chart {
   claim shows(result, observer, stars, figures, faintest)
 
   view = Sky.new(observer)
-  Chart { observer, faintest, dots: dots(view, stars, faintest), outlines: outlines(view, figures) }
+  Chart {
+    observer,
+    faintest,
+    dots: dots(view, stars, faintest),
+    outlines: outlines(view, figures),
+    has_planets,
+    marks: if has_planets { marks.in_view(observer, faintest) } else { [] },
+  }
 }
 
 // On any chart, a fainter star never has a larger dot.
