@@ -2,6 +2,7 @@
 import cli
 import io
 import system
+import time
 import ./catalog
 import ./chart
 import ./diameter { Diameter }
@@ -19,9 +20,14 @@ data Options {
   longitude: Longitude,  // east is positive
   time: Moment,  // in UTC, like 2027-01-07T21:00:00Z
   faintest: Magnitude?,  // leave out the stars that are fainter than this
+  planets: Bool,  // add the Sun, the Moon and the planets, and say how dark it is
   size: Diameter = diameter.standard,  // the chart's width, in mm, cm, in or px
   out: cli.File?,  // save the chart here instead of printing it
 }
+  where not planets or has_known_planets(time),
+    "--planets needs a time in the UTC years 1900 to 2050"
+
+fn has_known_planets(moment: Moment) -> Bool { 1900 <= time.date(moment).year <= 2050 }
 
 Options is cli.Cli {
   stars as "STARS"
@@ -105,8 +111,8 @@ fn run(options: Options) {
     time: options.time,
   }
 
-  page = svg.render(chart.new(observer, list.stars, stick_figures, options.faintest), options.size)
-  write_chart(page, out)
+  sky_chart = chart.new(observer, list.stars, stick_figures, options.faintest, options.planets)
+  write_chart(svg.render(sky_chart, options.size), out)
 }
 
 fn main() -> u8 {

@@ -177,3 +177,41 @@ test "whatever fails, the saved chart is the old one or the new one" with scenar
     check_all_or_nothing("{london} -o chart.svg")
   })
 }
+
+test "--planets adds the bodies that are up and bright enough, and keeps the stars and lines"
+    with scenarios {
+  with_tool(() => {
+    plain = "stars figures --lat 51.48 --lon -0.1 --time 2027-03-14T21:00:00Z --faintest 4"
+    page = run_command("{plain} --planets").stdout
+    titles = page.lines().filter_map(line => line.strip_prefix("<g><title>"))
+    expect titles.map(title => title.cut(':').0) == ["Moon", "Jupiter", "Mars"]
+    stars_and_lines = page.cut_text(`<g id="figures"`).1 else panic("there's a chart")
+    expect run_command(plain).stdout.ends_with(stars_and_lines)
+    expect not run_command(plain).stdout.contains("Moon")
+  })
+}
+
+const at_time = "stars figures --lat 51.48 --lon -0.1 --time"
+
+test "a time outside the UTC years 1900 to 2050 is refused, but only with --planets"
+    with scenarios {
+  moment = each(
+    "1899-12-31T23:59:59Z",
+    "1899-12-31T23:59:59.999999Z",
+    "1900-01-01T00:30:00+01:00",
+    "2050-12-31T23:30:00-01:00",
+    "2051-01-01T00:00:00Z",
+  )
+  with_tool(() => {
+    expect run_command("{at_time} {moment} --planets")
+      == refusal(2, "--planets needs a time in the UTC years 1900 to 2050 (see --help)")
+    expect run_command("{at_time} {moment}").exit_code == 0
+  })
+}
+
+test "--planets takes the first and last moments of those years" with scenarios {
+  moment = each("1900-01-01T00:00:00Z", "2050-12-31T23:59:59.999999Z", "2051-01-01T00:30:00+01:00")
+  with_tool(() => {
+    expect run_command("{at_time} {moment} --planets").exit_code == 0
+  })
+}

@@ -8,7 +8,9 @@ import ./coordinates
 import ./diameter { Diameter }
 import ./disc { Point, radius }
 import ./labels { Label, Style }
-import ./sky
+import ./marks { Mark }
+import ./moon { Phase }
+import ./sky { Direction }
 
 const rim_width = 30
 
@@ -23,7 +25,7 @@ fn page(chart: Chart, size: Diameter) -> Html {
     <clipPath id="horizon"><circle r="{radius}"/></clipPath>
     <g clip-path="url(#horizon)">
     <circle r="{radius}" fill="white"/>
-    {guides()}
+    {bodies_markup(chart)}{guides()}
     <g id="labels" font-family="Helvetica, Arial, sans-serif" text-anchor="middle">
     {labels.for_chart(chart).map(label_markup)}</g>
     {sky_markup(chart)}
@@ -163,8 +165,60 @@ fn dot_markup(dot: Dot) -> Html {
 fn description(dot: Dot) -> Text {
   right_ascension = coordinates.right_ascension_text(dot.star.right_ascension)
   declination = coordinates.declination_text(dot.star.declination)
-  altitude = sky.altitude(dot.direction).round_to(1).to_fixed(1)
-  azimuth = sky.azimuth(dot.direction).round_to(1).floor_mod(360.0).to_fixed(1)
   "{dot.star.name}: {right_ascension} {declination}, magnitude {dot.star.magnitude}, "
-    + "altitude {altitude}°, azimuth {azimuth}°"
+    + direction_text(dot.direction)
+}
+
+fn direction_text(direction: Direction) -> Text {
+  altitude = sky.altitude(direction).round_to(1).to_fixed(1)
+  azimuth = sky.azimuth(direction).round_to(1).floor_mod(360.0).to_fixed(1)
+  "altitude {altitude}°, azimuth {azimuth}°"
+}
+
+// The bodies go under everything else, and their inks are lighter than a star's or a line's, even
+// in black and white. A black planet would swallow a star that it passed.
+fn bodies_markup(chart: Chart) -> Html {
+  if not chart.has_planets { return "" }
+  "<g id=\"bodies\">\n{marks_markup(chart.marks, moon.phase(chart.observer))}</g>\n"
+}
+
+fn marks_markup(drawn: [Mark], phase: Phase) -> Html {
+  var elements: Html = ""
+  for mark in drawn { elements.add(mark_markup(mark, phase)) }
+  elements
+}
+
+fn mark_markup(mark: Mark, phase: Phase) -> Html {
+  (fill, face): (Str, Html) = match mark.body {
+    :sun => ("#ffe680", sun_rays(mark))
+    :moon => ("#b8b8b8", lit_part(mark, phase))
+    else => ("#f08c2e", "")
+  }
+
+  magnitude = mark.magnitude.map(own => "magnitude {own}, ") else ""
+  Point { x, y } = mark.center
+  """
+    <g><title>{mark.body.title}: {magnitude}{direction_text(mark.direction)}</title>
+    <circle cx="{x}" cy="{y}" r="{mark.radius}" fill="{fill}"/>{face}
+    <circle cx="{x}" cy="{y}" r="{mark.reach() - marks.edge_width / 2}" fill="none" stroke="#555555" stroke-width="{marks.edge_width}" pointer-events="all"/>
+    </g>
+
+    """
+}
+
+// Twelve dashes of a broad circle, inside the disc. They tell the Sun from a full Moon without
+// color.
+fn sun_rays(sun: Mark) -> Html {
+  "<circle cx=\"{sun.center.x}\" cy=\"{sun.center.y}\" r=\"275\" fill=\"none\" stroke=\"#f2bd1f\" stroke-width=\"170\" stroke-dasharray=\"54 90\"/>"
+}
+
+// The top half of the disc's edge, and back along the terminator, which is half of an ellipse. That
+// bulges downward when more than half is lit. Then the top is turned toward the Sun.
+fn lit_part(mark: Mark, phase: Phase) -> Html {
+  r = mark.radius.to_int(:down)
+  bulge = F64(r) * (2.0 * phase.lit - 1.0)
+  sweep = if bulge > 0.0 { 1 } else { 0 }
+  shape = "M{-r},0A{r},{r} 0 0 1 {r},0A{r},{bulge.abs().to_fixed(0)} 0 0 {sweep} {-r},0Z"
+  place = "translate({mark.center.x},{mark.center.y}) rotate({phase.facing.to_fixed(1)})"
+  "<path d=\"{shape}\" transform=\"{place}\" fill=\"white\"/>"
 }

@@ -90,3 +90,34 @@ test "the rim has a tick at every 10 degrees" {
   expect ticks.count("M") == 36
   expect ticks.contains("M-5000,-8660L-4940,-8556M") and ticks.contains("M-10000,0L-9780,0M")
 }
+
+fn with_planets(observer: sky.Observer) -> Text {
+  list = catalog.parse("Pollux 07h45m18.9s +28d01m34s 1.1\nCastor 07h34m36.0s +31d53m18s 1.6")
+  stick_figures = figures.parse("Gemini: Castor, Pollux", list)
+  render(chart.new(observer, list.stars, stick_figures, none, has_planets: true), diameter.standard)
+}
+
+test "a planet is a dot in a thin ring, with its magnitude and its place" {
+  expect with_planets(helpers.march_evening()).contains("""
+    <g><title>Mars: magnitude -0.8, altitude 52.8°, azimuth 148.4°</title>
+    <circle cx="-1768" cy="2868" r="129.4" fill="#f08c2e"/>
+    <circle cx="-1768" cy="2868" r="182" fill="none" stroke="#555555" stroke-width="14" pointer-events="all"/>
+    </g>
+    """)
+}
+
+// The terminator is 360 × |2 × lit - 1| from the center.
+test "the Moon is a gray disc, with a white crescent or a white gibbous part" {
+  expect with_planets(helpers.march_evening()).contains("""
+    <g><title>Moon: altitude 41.3°, azimuth 261.6°</title>
+    <circle cx="4477" cy="659" r="360.0" fill="#b8b8b8"/><path d="M-360,0A360,360 0 0 1 360,0A360,65 0 0 0 -360,0Z" transform="translate(4477,659) rotate(60.3)" fill="white"/>
+    """)
+  expect with_planets(helpers.london("2027-01-26T23:00:00Z"))
+    .contains(`d="M-360,0A360,360 0 0 1 360,0A360,180 0 0 1 -360,0Z"`)
+}
+
+test "the Moon is drawn over the Sun, and everything else over both" {
+  page = with_planets(helpers.eclipse())
+  parts = [">Sun: ", ">Moon: ", ">Venus: ", `"guides"`, ">N<", ">Gemini</title>", ">Pollux: "]
+  expect parts.map(part => page.find_bytes(part) else panic("{part} is drawn")).is_sorted()
+}
