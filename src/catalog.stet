@@ -2,6 +2,7 @@
 //
 //     Rigil Kentaurus  14h39m36.5s  -60d50m02s  -0.3
 import unicode
+import ./bodies { Body }
 import ./coordinates { Declination, RightAscension }
 import ./entries { Mistake }
 import ./magnitudes { Magnitude }
@@ -15,7 +16,8 @@ pub data Star {
 
 pub type Catalog { pub readonly stars: List<Star>, index_by_name: Map<Text, Size> }
 
-pub fn parse(contents: [u8]) -> Catalog {
+// A chart that has the planets would show one twice, if it was also typed in as a star.
+pub fn parse(contents: [u8], has_planets: Bool = false) -> Catalog {
   // No star that's read is dropped, and no mistake in one is passed over.
   claim if succeeds {
     parse_star never failed
@@ -26,6 +28,10 @@ pub fn parse(contents: [u8]) -> Catalog {
   var stars = List<Star>(), index_by_name = Map<Text, Size>()
   entries.each_entry(contents, (line, entry) => {
     star = parse_star(line, entry)
+    if has_planets and is_a_body(star.name) {
+      fail Mistake { line, message: "\"{star.name}\" can't be in the star list with --planets" }
+    }
+
     key = key_with_capitals(star.name)
     if index_by_name.has(key) {
       fail Mistake { line, message: "there's already a star named \"{star.name}\"" }
@@ -37,6 +43,8 @@ pub fn parse(contents: [u8]) -> Catalog {
 
   Catalog { stars, index_by_name }
 }
+
+fn is_a_body(name: Str) -> Bool { Body.all.any(body => body.title == name) }
 
 // Finds a star by its name, with the list's own capitals: a Cen and A Cen are different stars.
 pub fn Catalog.find(self, name: Str) -> read Star? {

@@ -174,3 +174,22 @@ test "a line that's cut short anywhere is a mistake, unless it ends in a whole m
     }
   }
 }
+
+fn mistake_with_planets(list: Str) -> Text {
+  helpers.mistake_from(() => { _ = parse(list, has_planets: true) })
+}
+
+test "a star with a body's name is a mistake, but only with the planets" {
+  name = each("Sun", "Moon", "Mercury", "Venus", "Mars", "Jupiter", "Saturn", "Uranus", "Neptune")
+  line = " {name}\t09h40m00.0s +17d50m00s -0.8"
+  expect mistake_in(line) == "no mistake"
+
+  // It's the first mistake that's reported, though there's another on the next line.
+  expect mistake_with_planets("{sample}\n{line}\nVega")
+    == "5: \"{name}\" can't be in the star list with --planets"
+}
+
+test "a name that's only like a body's isn't a mistake" {
+  name = each("mars", "MARS", "Mars 2027", "Marsic", "Earth", "Pluto")
+  expect mistake_with_planets("{name} 09h40m00.0s +17d50m00s -0.8") == "no mistake"
+}

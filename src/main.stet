@@ -73,18 +73,19 @@ spec fn requested_observer(options: Options) -> Observer {
 
 fn run(options: Options) {
   // Each file is parsed whole, and the figures are joined to the stars that were read.
-  claim before catalog.parse(contents) {
-    any io.read(path, _) returned bytes { path == options.stars.path() and bytes == contents }
+  claim before catalog.parse(contents, has_planets) {
+    has_planets == options.planets
+      and any io.read(path, _) returned bytes { path == options.stars.path() and bytes == contents }
   }
 
   claim before figures.parse(contents, stars) {
     any io.read(path, _) returned bytes { path == options.figures.path() and bytes == contents }
-      and any catalog.parse(_) returned list { identical(list, stars) }
+      and any catalog.parse(_, _) returned list { identical(list, stars) }
   }
 
   // A chart is only drawn if neither file has a mistake, and it's the one that was asked for.
   claim before svg.render(drawn, size) {
-    size == options.size and any catalog.parse(_) returned list {
+    size == options.size and any catalog.parse(_, _) returned list {
       any figures.parse(_, _) returned stick_figures {
         chart.shows(drawn, requested_observer(options), list.stars, stick_figures, options.faintest)
       }
@@ -102,7 +103,7 @@ fn run(options: Options) {
   out = options.out?.path()
   star_file = read_input(options.stars.path(), out)
   figure_file = read_input(options.figures.path(), out)
-  list = catalog.parse(star_file) catch e { fail mistake_in(options.stars, e) }
+  list = catalog.parse(star_file, options.planets) catch e { fail mistake_in(options.stars, e) }
   stick_figures = figures.parse(figure_file, list) catch e { fail mistake_in(options.figures, e) }
 
   observer = Observer {

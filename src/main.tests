@@ -215,3 +215,16 @@ test "--planets takes the first and last moments of those years" with scenarios 
     expect run_command("{at_time} {moment} --planets").exit_code == 0
   })
 }
+
+test "a planet that's typed in by hand is refused with --planets, even if it has set"
+    with scenarios {
+  with_tool(() => {
+    by_hand = "# Typed in by hand\nMars 09h40m00.0s +17d50m00s -0.8\n"
+    write_file("stars", "Pollux 07h45m18.9s +28d01m34s 1.1\n{by_hand}")
+    write_file("figures", "")
+    expect run_command("{at_time} 2027-03-14T09:00:00Z --planets")
+      == refusal(1, `stars:3: "Mars" can't be in the star list with --planets`)
+    expect run_command("{at_time} 2051-03-14T21:00:00Z").stdout
+      .contains(`<circle cx="-1669" cy="2886" r="129.4"><title>Mars: 09h40m00.0s +17d50m00s, `)
+  })
+}
