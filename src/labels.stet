@@ -1,6 +1,7 @@
 // The lettering on a chart. Like everything else, it's inside the horizon.
 import unicode
 import ./chart { Chart, Dot, Outline }
+import ./conditions
 import ./disc
 import ./layout { Area, Layout }
 import ./magnitudes { Magnitude }
@@ -74,7 +75,7 @@ pub fn for_chart(chart: Chart) -> List<Label> {
   cardinals + caption + names
 }
 
-// Both lines keep their words and size, and move by the same amount, if at all.
+// The lines keep their words and size, and move by the same amount, if at all.
 spec fn is_moved_whole(lines: [Label], usual: [Label]) -> Bool {
   lines.size == usual.size and every i, line in lines {
     line.text == usual[i].text
@@ -199,15 +200,21 @@ fn usual_caption(chart: Chart) -> List<Label> {
   // It goes below the visible pole, since the stars there climb higher later, and those that skim
   // the opposite horizon never do.
   y = if chart.observer.latitude >= 0.0 { -caption_distance } else { caption_distance }
-  [
-    Label {
-      text: time_text(chart.observer.time),
-      style: :caption,
-      x: 0,
-      y: y - caption_spacing / 2,
-    },
-    Label { text: place, style: :caption, x: 0, y: y + caption_spacing / 2 },
-  ]
+  var lines: List<Text> = [time_text(chart.observer.time), place]
+  var top = y - caption_spacing / 2
+  if chart.has_planets {
+    lines.push(conditions.text(chart.observer))
+
+    // The caption grows toward the zenith, and not into the S.
+    if y > 0 { top -= caption_spacing }
+  }
+
+  List.filled_by(lines.size, i => Label {
+    text: lines[i],
+    style: :caption,
+    x: 0,
+    y: top + i * caption_spacing,
+  })
 }
 
 pub fn site_text(observer: Observer) -> Text {

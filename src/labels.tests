@@ -25,6 +25,22 @@ test "a southern chart has its caption in the south, with any faintest magnitude
     == ["0,8440 2027-01-07 21:00:00 UTC", "0,8760 30°S 150°E, to magnitude 4.5"]
 }
 
+test "with the planets, the caption has a third line, and grows toward the zenith" {
+  north = chart.new(helpers.march_evening(), [], [], none, has_planets: true)
+  expect caption_of(north).map(line => "{line.x},{line.y} {line.text}") == [
+    "0,-8760 2027-03-14 21:00:00 UTC",
+    "0,-8440 51.48°N 0.1°W",
+    "0,-8120 Night, Moon 41% waxing",
+  ]
+
+  south = chart.new(helpers.conjunction(), [], [], none, has_planets: true)
+  expect caption_of(south).map(line => "{line.x},{line.y} {line.text}") == [
+    "0,8120 2020-12-21 10:00:00 UTC",
+    "0,8440 33.87°S 151.21°E",
+    "0,8760 Nautical twilight, Moon 45% waxing",
+  ]
+}
+
 const sample_stars: Str = embed "../samples/stars.txt"
 const sample_figures: Str = embed "../samples/figures.txt"
 
