@@ -5,6 +5,7 @@ import ./conditions
 import ./disc
 import ./layout { Area, Layout }
 import ./magnitudes { Magnitude }
+import ./marks { Mark }
 import ./sky { Observer }
 
 pub table Style | font_size: Int {
@@ -44,6 +45,10 @@ pub fn for_chart(chart: Chart) -> List<Label> {
   cardinals = cardinal_points()
   var page = Layout.new(), names = List<Label>()
   for label in cardinals { page.ink(label.area()) }
+  for mark in chart.marks { page.ink(mark_area(mark)) }
+
+  // Lettering that can't be left out falls back on this page, which has no stars or lines.
+  bare_page = copy page
   for dot in chart.dots {
     if dot.star.magnitude <= faintest_avoided { page.ink(dot_area(dot)) }
   }
@@ -53,7 +58,10 @@ pub fn for_chart(chart: Chart) -> List<Label> {
   }
 
   // The caption chooses before the names, since it can't be left out.
-  caption = place_caption(usual_caption(chart), page)
+  usual = usual_caption(chart)
+  caption = place_caption(usual, page)
+    else (if chart.has_planets { place_caption(usual, bare_page) } else { none })
+    else usual
   for line in caption { page.ink(line.area()) }
 
   // Stars choose next, from the brightest, since a figure's name has more places to go.
@@ -86,16 +94,16 @@ spec fn is_moved_whole(lines: [Label], usual: [Label]) -> Bool {
 }
 
 // Moves the caption's lines together to the nearest clear place, if there is one.
-fn place_caption(usual: [Label], page: Layout) -> List<Label> {
-  claim is_moved_whole(result, usual)
+fn place_caption(usual: [Label], page: Layout) -> List<Label>? {
+  claim if result is some(lines) { is_moved_whole(lines, usual) }
 
   areas = usual.map(line => line.area())
   if areas.all(area => page.is_clear(area)) { return usual }
 
   moves = caption_moves().sorted_by(((across, down)) => across * across + down * down)
-  (right, below) = moves.first_where(((across, down)) => {
+  (right, below) = try moves.first_where(((across, down)) => {
     areas.all(area => page.is_clear(Area { ..area, x: area.x + across, y: area.y + down }))
-  }) else return usual
+  })
 
   usual.map(line => Label { ..line, x: line.x + right, y: line.y + below })
 }
@@ -146,6 +154,10 @@ fn Label.area(self) -> Area {
 fn dot_area(dot: Dot) -> Area {
   radius = dot.radius.to_int(:up)
   Area { x: dot.center.x, y: dot.center.y, half_width: radius, half_height: radius }
+}
+
+fn mark_area(mark: Mark) -> Area {
+  Area { x: mark.center.x, y: mark.center.y, half_width: mark.reach(), half_height: mark.reach() }
 }
 
 // To the right and the left of the dot, then below and above, and then at its corners.

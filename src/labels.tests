@@ -2,7 +2,7 @@ import ./arial
 import ./catalog { Star }
 import ./coordinates { Declination, RightAscension }
 import ./figures { Figure, Segment }
-import ./helpers { utc }
+import ./helpers { PlanetSecond, utc }
 
 fn lettering(latitude: sky.Latitude, longitude: sky.Longitude, faintest: Magnitude?) -> List<Text> {
   observer = Observer { latitude, longitude, time: utc("2027-01-07T21:00:00Z") }
@@ -184,9 +184,13 @@ type Seconds = Int where -16_000_000_000 <= it <= 16_000_000_000
 fn expect_whole_caption_inside_rim(drawn: Chart) {
   lines = caption_of(drawn)
   limit = drawn.faintest.map(magnitude => ", to magnitude {magnitude}") else ""
-  expect lines.map(line => line.text)
-    == [time_text(drawn.observer.time), site_text(drawn.observer) + limit]
-  expect lines[1].x == lines[0].x and lines[1].y == lines[0].y + 320
+  var expected: List<Text> = [time_text(drawn.observer.time), site_text(drawn.observer) + limit]
+  if drawn.has_planets { expected.push(conditions.text(drawn.observer)) }
+  expect lines.map(line => line.text) == expected
+  for i, line in lines {
+    expect line.x == lines[0].x and line.y == lines[0].y + 320 * i
+  }
+
   expect lines.all(line => is_inside_rim(line.area()))
 }
 
@@ -315,5 +319,52 @@ test "the caption goes as far as it has to, from either usual place" {
   gap_y = each(-9000, 9000)
   var page = Layout.new()
   page.ink(Area { x: 0, y: -gap_y.sign() * 1000, half_width: 10_000, half_height: 9500 })
-  expect place_caption(usual, page).all(line => page.is_clear(line.area()))
+  expect place_caption(usual, page) is some(lines) and lines.all(line => page.is_clear(line.area()))
+}
+
+fn with_planets(observer: Observer, faintest: Magnitude? = none) -> Chart {
+  list = catalog.parse(sample_stars)
+  stick_figures = figures.parse(sample_figures, list)
+  chart.new(observer, list.stars, stick_figures, faintest, has_planets: true)
+}
+
+// Bright dots all over the disc leave no clear place for any lettering.
+fn crowded(drawn: Chart) -> Chart {
+  filler = Dot { ..from_the_pole([star_on_caption(2.0)]).dots[0], radius: 150 }
+  var dots = List<Dot>()
+  for distance in 0..=10_000 by 250 {
+    for azimuth in 0..360 by 2 {
+      dots.push(Dot { ..filler, center: disc.polar(distance, F64(azimuth)) })
+    }
+  }
+
+  Chart { ..drawn, dots }
+}
+
+fn expect_lettering_clear_of_bodies(drawn: Chart) {
+  spots = drawn.marks.map(mark => spot(mark.center.x, mark.center.y, mark.reach()))
+  for label in for_chart(drawn).filter(label => label.style is not :cardinal) {
+    expect not spots.any(body => overlap(body, label.area()))
+  }
+}
+
+test "with the planets and the samples, all lettering is clear at any site and time" (
+  latitude: sky.Latitude,
+  longitude: sky.Longitude,
+  second: PlanetSecond,
+  faintest: Magnitude?,
+) {
+  drawn =
+    with_planets(Observer { latitude, longitude, time: Moment.from_seconds(second) }, faintest)
+  expect_whole_caption_inside_rim(drawn)
+  expect_all_lettering_clear(drawn)
+  expect_lettering_clear_of_bodies(drawn)
+}
+
+test "the caption moves off the midnight Sun, even if it has no clear place" {
+  observer = Observer { latitude: 78.2, longitude: 15.6, time: utc("2027-06-21T23:00:00Z") }
+  drawn = each(with_planets(observer), crowded(with_planets(observer)))
+  expect usual_caption(drawn).any(line => overlap(line.area(), mark_area(drawn.marks[0])))
+  expect_whole_caption_inside_rim(drawn)
+  expect_lettering_clear_of_bodies(drawn)
 }
