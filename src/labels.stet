@@ -2,8 +2,8 @@
 import unicode
 import ./chart { Chart, Dot, Outline }
 import ./conditions
-import ./disc
-import ./layout { Area, Layout }
+import ./disc { Point }
+import ./layout { Area, Layout, Line }
 import ./magnitudes { Magnitude }
 import ./marks { Mark }
 import ./sky { Observer }
@@ -12,11 +12,12 @@ pub table Style | font_size: Int {
   cardinal      | 520
   caption       | 230
   figure_name   | 220
+  body_name     | 210
   star_name     | 190
 }
 
-// x and y are the middle of the text.
-pub data Label { text: Text, style: Style, x: Int, y: Int }
+// x and y are the middle of the text. A name that isn't beside its body has a pointer to it.
+pub data Label { text: Text, style: Style, x: Int, y: Int, pointer: Line? = none }
 
 table Cardinal | letter: Str | azimuth: F64 {
   north        | "N"         | 0.0
@@ -29,8 +30,11 @@ const cardinal_distance = 9400
 const caption_distance = 8600
 const caption_spacing = 320
 
-// A caption that has to move tries places this far apart, all over the disc.
-const caption_step = 100
+// A caption or a body's name that has to move tries places this far apart, all over the disc.
+const grid_step = 100
+
+// A pointer goes this far into its body's mark, which is through a planet's ring to its dot.
+const pointer_depth = 60
 
 // The first-magnitude stars are named.
 const faintest_named: Magnitude = 1.5
@@ -48,7 +52,7 @@ pub fn for_chart(chart: Chart) -> List<Label> {
   for mark in chart.marks { page.ink(mark_area(mark)) }
 
   // Lettering that can't be left out falls back on this page, which has no stars or lines.
-  bare_page = copy page
+  var bare_page = copy page
   for dot in chart.dots {
     if dot.star.magnitude <= faintest_avoided { page.ink(dot_area(dot)) }
   }
@@ -62,12 +66,14 @@ pub fn for_chart(chart: Chart) -> List<Label> {
   caption = place_caption(usual, page)
     else (if chart.has_planets { place_caption(usual, bare_page) } else { none })
     else usual
-  for line in caption { page.ink(line.area()) }
+  for line in caption { ink_both(line, edit page, edit bare_page) }
+
+  body_names = name_bodies(chart.marks, edit page, edit bare_page)
 
   // Stars choose next, from the brightest, since a figure's name has more places to go.
   named = chart.dots.filter(dot => dot.star.magnitude <= faintest_named)
   for dot in named.sorted_by(dot => dot.star.magnitude) {
-    place_first(places_beside(dot), edit page, edit names)
+    place_first(places_beside(dot_area(dot), dot.star.name, :star_name), edit page, edit names)
   }
 
   for outline in chart.outlines {
@@ -80,7 +86,7 @@ pub fn for_chart(chart: Chart) -> List<Label> {
   proof filter_none(cardinals, label => label.style is :caption)
   proof filter_all(caption, label => label.style is :caption)
   proof filter_none(names, label => label.style is :caption)
-  cardinals + caption + names
+  cardinals + caption + body_names + names
 }
 
 // The lines keep their words and size, and move by the same amount, if at all.
@@ -111,14 +117,66 @@ fn place_caption(usual: [Label], page: Layout) -> List<Label>? {
 // These reach the whole disc, from either of the caption's usual places.
 fn caption_moves() -> List<(Int, Int)> {
   var moves = List<(Int, Int)>()
-  for down in -2 * disc.radius..=2 * disc.radius by caption_step {
-    for across in -disc.radius..=disc.radius by caption_step { moves.push((across, down)) }
+  for down in -2 * disc.radius..=2 * disc.radius by grid_step {
+    for across in -disc.radius..=disc.radius by grid_step { moves.push((across, down)) }
   }
 
   moves
 }
 
-// A name with no clear place is left out.
+fn ink_both(label: Label, edit page: Layout, edit bare_page: Layout) {
+  page.ink(label.area())
+  bare_page.ink(label.area())
+  if label.pointer is some(pointer) {
+    page.ink_line(pointer)
+    bare_page.ink_line(pointer)
+  }
+}
+
+fn name_bodies(drawn: [Mark], edit page: Layout, edit bare_page: Layout) -> List<Label> {
+  var names = List<Label>()
+  for mark in drawn {
+    name = place_body_name(mark, page)
+      else place_body_name(mark, bare_page)
+      else panic("nine bodies and their lettering can't fill the disc")
+    ink_both(name, edit page, edit bare_page)
+    names.push(name)
+  }
+
+  names
+}
+
+// Beside the body if there's room, and otherwise in the nearest clear place, if there is one.
+fn place_body_name(mark: Mark, page: Layout) -> Label? {
+  beside = places_beside(mark_area(mark), mark.body.title, :body_name)
+  if beside.first_where(choice => page.is_clear(choice.area())) is some(name) { return name }
+
+  area = beside[0].area()
+  (x, y) = try grid_from(mark.center).first_where(((x, y)) => page.is_clear(Area { ..area, x, y }))
+  Label { ..beside[0], x, y, pointer: pointer_to(mark, Area { ..area, x, y }) }
+}
+
+// Places all over the disc, from the nearest to this point.
+fn grid_from(point: Point) -> List<(Int, Int)> {
+  var places = List<(Int, Int)>()
+  for y in -disc.radius..=disc.radius by grid_step {
+    for x in -disc.radius..=disc.radius by grid_step { places.push((x, y)) }
+  }
+
+  places.sorted_by(((x, y)) => (x - point.x).pow(2) + (y - point.y).pow(2))
+}
+
+// From the nearest point of a name's area, which is clear of the mark, toward the mark's center.
+fn pointer_to(mark: Mark, name: Area) -> Line {
+  Point { x, y } = mark.center
+  x1 = x.clamp(name.x - name.half_width, name.x + name.half_width)
+  y1 = y.clamp(name.y - name.half_height, name.y + name.half_height)
+  distance = ((x1 - x).pow(2) + (y1 - y).pow(2)).isqrt()
+  short_by = mark.reach() - pointer_depth
+  Line { x1, y1, x2: x + (x1 - x) * short_by / distance, y2: y + (y1 - y) * short_by / distance }
+}
+
+// A star's or a figure's name with no clear place is left out.
 fn place_first(choices: [Label], edit page: Layout, edit placed: List<Label>) {
   claim every label in placed { (old placed).has(label) or choices.has(label) }
 
@@ -163,10 +221,10 @@ fn mark_area(mark: Mark) -> Area {
 // To the right and the left of the dot, then below and above, and then at its corners.
 const sides = [(1, 0), (-1, 0), (0, 1), (0, -1), (1, 1), (-1, 1), (1, -1), (-1, -1)]
 
-fn places_beside(dot: Dot) -> List<Label> {
-  label = Label { text: dot.star.name, style: :star_name, x: dot.center.x, y: dot.center.y }
-  across = dot_area(dot).half_width + layout.cell_size + label.area().half_width
-  down = dot_area(dot).half_height + layout.cell_size + label.area().half_height
+fn places_beside(dot: Area, text: Str, style: Style) -> List<Label> {
+  label = Label { text, style, x: dot.x, y: dot.y }
+  across = dot.half_width + layout.cell_size + label.area().half_width
+  down = dot.half_height + layout.cell_size + label.area().half_height
   sides.map(((right, below)) => Label {
     ..label,
     x: label.x + right * across,

@@ -348,6 +348,30 @@ fn expect_lettering_clear_of_bodies(drawn: Chart) {
   }
 }
 
+fn body_names_of(drawn: Chart) -> List<Label> {
+  for_chart(drawn).filter(label => label.style is :body_name)
+}
+
+fn distance_from(mark: Mark, x: Int, y: Int) -> F64 {
+  F64(x - mark.center.x).hypot(F64(y - mark.center.y))
+}
+
+// A name is inside the rim, and is either beside its body or joined to it by a pointer.
+fn expect_each_body_named(drawn: Chart) {
+  names = body_names_of(drawn)
+  expect names.map(name => name.text) == drawn.marks.map(mark => "{mark.body.title}")
+  for i, mark in drawn.marks {
+    area = names[i].area()
+    expect is_inside_rim(area)
+    if names[i].pointer is some(Line { x1, y1, x2, y2 }) {
+      expect overlap(area, spot(x1, y1, 1)) and distance_from(mark, x2, y2) < F64(mark.reach())
+      expect F64(x2 - x1).hypot(F64(y2 - y1)) > 50.0
+    } else {
+      expect overlap(area, spot(mark.center.x, mark.center.y, mark.reach() + 50))
+    }
+  }
+}
+
 test "with the planets and the samples, all lettering is clear at any site and time" (
   latitude: sky.Latitude,
   longitude: sky.Longitude,
@@ -359,6 +383,7 @@ test "with the planets and the samples, all lettering is clear at any site and t
   expect_whole_caption_inside_rim(drawn)
   expect_all_lettering_clear(drawn)
   expect_lettering_clear_of_bodies(drawn)
+  expect_each_body_named(drawn)
 }
 
 test "the caption moves off the midnight Sun, even if it has no clear place" {
@@ -367,4 +392,54 @@ test "the caption moves off the midnight Sun, even if it has no clear place" {
   expect usual_caption(drawn).any(line => overlap(line.area(), mark_area(drawn.marks[0])))
   expect_whole_caption_inside_rim(drawn)
   expect_lettering_clear_of_bodies(drawn)
+}
+
+test "bodies in one place are both named" {
+  (observer, first, second) =
+    each((helpers.conjunction(), "Jupiter", "Saturn"), (helpers.eclipse(), "Sun", "Moon"))
+  drawn = each(with_planets(observer), chart.new(observer, [], [], none, has_planets: true))
+  expect Set.of(body_names_of(drawn).map(name => name.text))
+    .has_all(Set.of(["{first}", "{second}"]))
+  expect_each_body_named(drawn)
+  expect_all_lettering_clear(drawn)
+}
+
+test "a body is named before a star that wants the same place" {
+  empty = chart.new(helpers.march_evening(), [], [], -2.6, has_planets: true)
+  usual = body_names_of(empty)
+
+  // The Moon's name is to its right, and this star's would go over it, from the top left.
+  dot = Dot { ..from_the_pole([star_on_caption(1.0)]).dots[0], center: disc.polar(5000, 265.1) }
+  expect overlap(usual[0].area(), places_beside(dot_area(dot), "Spot", :star_name)[0].area())
+  expect body_names_of(Chart { ..empty, dots: [dot] }) == usual
+}
+
+test "with no room beside its body, a name takes the nearest clear place, however far that is" {
+  mark = with_planets(helpers.march_evening()).marks[0]
+  var page = Layout.new()
+  page.ink(Area { x: 1000, y: 0, half_width: 9000, half_height: 10_000 })
+  name = place_body_name(mark, page) else panic("the far east is clear")
+
+  // The Moon is at (4477, 659). Its name is 640 wide, and the ink ends at -8000.
+  expect (name.x, name.y) == (-8400, 700)
+  expect name.pointer == Line { x1: -8400 + name.area().half_width, y1: 659, x2: 4163, y2: 659 }
+}
+
+test "with no clear place anywhere, a body is still named, near it and clear of other lettering" (
+  latitude: sky.Latitude,
+  longitude: sky.Longitude,
+  second: PlanetSecond,
+) {
+  observer = Observer { latitude, longitude, time: Moment.from_seconds(second) }
+  drawn = crowded(chart.new(observer, [], [], none, has_planets: true))
+  expect_each_body_named(drawn)
+  expect_lettering_clear_of_bodies(drawn)
+  placed = for_chart(drawn)
+  for i, label in placed {
+    expect not placed[..i].any(other => overlap(other.area(), label.area()))
+  }
+
+  for i, name in placed.filter(label => label.style is :body_name) {
+    expect distance_from(drawn.marks[i], name.x, name.y) < 2000.0
+  }
 }

@@ -2,6 +2,7 @@
 import ./disc { Point }
 
 pub data Area { x: Int, y: Int, half_width: Size, half_height: Size }
+pub data Line { x1: Int, y1: Int, x2: Int, y2: Int }
 
 // The disc is divided into square cells, so a search takes no longer on a crowded chart.
 pub const cell_size = 40
@@ -26,15 +27,18 @@ pub fn Layout.ink(edit self, area: Area) {
 
 pub fn Layout.ink_path(edit self, path: [Point]) {
   for i in 1..path.size {
-    start = path[i - 1]
-    across = path[i].x - start.x
-    down = path[i].y - start.y
-    steps = max(across.abs(), down.abs()) / cell_size + 1
-    for step in 0..=steps {
-      x = start.x + across * step / steps
-      y = start.y + down * step / steps
-      @ink(Area { x, y, half_width: 0, half_height: 0 })
-    }
+    @ink_line(Line { x1: path[i - 1].x, y1: path[i - 1].y, x2: path[i].x, y2: path[i].y })
+  }
+}
+
+pub fn Layout.ink_line(edit self, line: Line) {
+  across = line.x2 - line.x1
+  down = line.y2 - line.y1
+  steps = max(across.abs(), down.abs()) / cell_size + 1
+  for step in 0..=steps {
+    x = line.x1 + across * step / steps
+    y = line.y1 + down * step / steps
+    @ink(Area { x, y, half_width: 0, half_height: 0 })
   }
 }
 

@@ -8,6 +8,7 @@ import ./coordinates
 import ./diameter { Diameter }
 import ./disc { Point, radius }
 import ./labels { Label, Style }
+import ./layout { Line }
 import ./marks { Mark }
 import ./moon { Phase }
 import ./sky { Direction }
@@ -83,6 +84,7 @@ table ink(style: Style) -> Str {
   :cardinal    => "black"
   :caption     => "#444444"
   :figure_name => "#3c62a0"
+  :body_name   => "#8a4500"
   :star_name   => "#444444"
 }
 
@@ -90,7 +92,12 @@ fn label_markup(label: Label) -> Html {
   // Not every printer knows dominant-baseline, so this centers the capitals by their usual height.
   size = label.style.font_size
   baseline = label.y + size * 36 / 100
-  "<text x=\"{label.x}\" y=\"{baseline}\" font-size=\"{size}\" fill=\"{ink(label.style)}\">{label.text}</text>\n"
+  "<text x=\"{label.x}\" y=\"{baseline}\" font-size=\"{size}\" fill=\"{ink(label.style)}\">{label.text}</text>\n{pointer_markup(label)}"
+}
+
+fn pointer_markup(label: Label) -> Html {
+  Line { x1, y1, x2, y2 } = label.pointer else return ""
+  "<line x1=\"{x1}\" y1=\"{y1}\" x2=\"{x2}\" y2=\"{y2}\" stroke=\"#444444\" stroke-width=\"10\"/>\n"
 }
 
 // The pen is lifted to the path's first point, and draws a line to each of the others in turn.

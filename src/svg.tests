@@ -121,3 +121,12 @@ test "the Moon is drawn over the Sun, and everything else over both" {
   parts = [">Sun: ", ">Moon: ", ">Venus: ", `"guides"`, ">N<", ">Gemini</title>", ">Pollux: "]
   expect parts.map(part => page.find_bytes(part) else panic("{part} is drawn")).is_sorted()
 }
+
+test "a body's name is printed, with a pointer if it isn't beside the body" {
+  lines = with_planets(helpers.conjunction()).lines()
+  jupiter = lines.find_where(line => line.ends_with(">Jupiter</text>")) else panic("it's named")
+  saturn = lines.find_where(line => line.ends_with(">Saturn</text>")) else panic("it's named")
+  expect lines[jupiter + 1].starts_with("<text ")
+  expect lines[saturn + 1]
+    == `<line x1="7744" y1="2574" x2="7744" y2="2400" stroke="#444444" stroke-width="10"/>`
+}
