@@ -171,6 +171,20 @@ def check_caption(svg):
     assert lines == [("0", "8522", "2027-01-07 12:30:15 UTC"), ("0", "8842", "33.87°S 151.21°E")]
 
 
+def check_with_planets(svg, plain):
+    """Checks that the stars and lines are untouched, and that crowding leaves no body unnamed."""
+    for group in "stars", "figures":
+        before, after = (each.find(f".//*[@id='{group}']") for each in (plain, svg))
+        assert ElementTree.tostring(before) == ElementTree.tostring(after), group
+    bodies = by_title(svg, "bodies")
+    names = svg.findall(".//*[@font-size='210']")
+    assert bodies and [name.text for name in names] == list(bodies)
+    for name in names:
+        dot = bodies[name.text][1]
+        center = int(dot.get("cx")), int(dot.get("cy"))
+        assert dist(center, (int(name.get("x")), int(name.get("y")))) < 1000, name.text
+
+
 def main():
     rng = random.Random(1)
     stars = [random_star(rng, f"HIP {number}") for number in range(STAR_COUNT)]
@@ -188,6 +202,8 @@ def main():
     check_dots(svg, stars)
     check_lines(svg, figures)
     check_caption(svg)
+    with_planets = subprocess.check_output(command + ["--planets"], timeout=60)
+    check_with_planets(ElementTree.fromstring(with_planets), svg)
 
 
 main()
