@@ -40,6 +40,8 @@ pub fn Body.position(self, time: Moment) -> Position {
 
 // A planet's magnitude, to the nearest tenth. The chart has no use for the Sun's or the Moon's.
 pub fn Body.magnitude(self, time: Moment) -> Magnitude? {
+  claim (result is none) == (self is :sun | :moon)
+
   from_sun = (try @orbit).position(sky.centuries_since_j2000(time))
   from_earth = @position(time)
 

@@ -25,6 +25,12 @@ pub fn parse(contents: [u8], has_planets: Bool = false) -> Catalog {
       and every parse_star(_, _) returned star { result.stars.has(star) }
   }
 
+  claim if succeeds and has_planets {
+    every star in result.stars {
+      every body: Body { star.name != body.title }
+    }
+  }
+
   var stars = List<Star>(), index_by_name = Map<Text, Size>()
   entries.each_entry(contents, (line, entry) => {
     star = parse_star(line, entry)

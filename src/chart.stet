@@ -36,6 +36,16 @@ pub spec fn shows(
     and are_outlines_of(chart.outlines, view, figures)
 }
 
+// Whether the chart has the bodies that are in view, if they were asked for, and no others.
+pub spec fn shows_bodies(chart: Chart, has_planets: Bool) -> Bool {
+  chart.has_planets == has_planets
+    and if has_planets {
+      marks.are_in_view(chart.marks, chart.observer, chart.faintest)
+    } else {
+      chart.marks.is_empty()
+    }
+}
+
 spec fn place_of(star: Star, view: Sky) -> Direction {
   view.direction(star.right_ascension, star.declination)
 }
@@ -96,7 +106,9 @@ pub fn new(
   faintest: Magnitude?,
   has_planets: Bool = false,
 ) -> Chart {
+  // The stars' dots and the lines are the same, with the planets or without.
   claim shows(result, observer, stars, figures, faintest)
+  claim shows_bodies(result, has_planets)
 
   view = Sky.new(observer)
   Chart {

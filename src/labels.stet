@@ -46,6 +46,9 @@ pub fn for_chart(chart: Chart) -> List<Label> {
   // Every chart has its whole caption, once.
   claim is_moved_whole(result.filter(label => label.style is :caption), usual_caption(chart))
 
+  // Each body that's drawn is named once, and no other is.
+  claim are_names_of(result.filter(label => label.style is :body_name), chart.marks)
+
   cardinals = cardinal_points()
   var page = Layout.new(), names = List<Label>()
   for label in cardinals { page.ink(label.area()) }
@@ -77,7 +80,7 @@ pub fn for_chart(chart: Chart) -> List<Label> {
   }
 
   for outline in chart.outlines {
-    invariant every name in names { name.style is not :caption }
+    invariant every name in names { name.style is :star_name | :figure_name }
 
     place_first(places_within(outline), edit page, edit names)
   }
@@ -85,8 +88,21 @@ pub fn for_chart(chart: Chart) -> List<Label> {
   // No other label is in the caption's style.
   proof filter_none(cardinals, label => label.style is :caption)
   proof filter_all(caption, label => label.style is :caption)
+  proof filter_none(body_names, label => label.style is :caption)
   proof filter_none(names, label => label.style is :caption)
+
+  // Nor is any other in the style of the bodies' names.
+  proof filter_none(cardinals, label => label.style is :body_name)
+  proof filter_none(caption, label => label.style is :body_name)
+  proof filter_all(body_names, label => label.style is :body_name)
+  proof filter_none(names, label => label.style is :body_name)
   cardinals + caption + body_names + names
+}
+
+spec fn are_names_of(names: [Label], drawn: [Mark]) -> Bool {
+  names.size == drawn.size and every i, name in names {
+    name.style is :body_name and name.text == drawn[i].body.title
+  }
 }
 
 // The lines keep their words and size, and move by the same amount, if at all.
@@ -134,6 +150,8 @@ fn ink_both(label: Label, edit page: Layout, edit bare_page: Layout) {
 }
 
 fn name_bodies(drawn: [Mark], edit page: Layout, edit bare_page: Layout) -> List<Label> {
+  claim are_names_of(result, drawn)
+
   var names = List<Label>()
   for mark in drawn {
     name = place_body_name(mark, page)
@@ -148,6 +166,8 @@ fn name_bodies(drawn: [Mark], edit page: Layout, edit bare_page: Layout) -> List
 
 // Beside the body if there's room, and otherwise in the nearest clear place, if there is one.
 fn place_body_name(mark: Mark, page: Layout) -> Label? {
+  claim if result is some(name) { name.style is :body_name and name.text == mark.body.title }
+
   beside = places_beside(mark_area(mark), mark.body.title, :body_name)
   if beside.first_where(choice => page.is_clear(choice.area())) is some(name) { return name }
 
@@ -264,6 +284,9 @@ fn cardinal_points() -> List<Label> {
 
 // Says where and when the chart is for, so that printed charts can be told apart.
 fn usual_caption(chart: Chart) -> List<Label> {
+  claim result.size == if chart.has_planets { 3 } else { 2 }
+  claim every line in result { line.style is :caption }
+
   var place = site_text(chart.observer)
   if chart.faintest is some(limit) { place.add(", to magnitude {limit}") }
 

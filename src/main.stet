@@ -85,11 +85,19 @@ fn run(options: Options) {
 
   // A chart is only drawn if neither file has a mistake, and it's the one that was asked for.
   claim before svg.render(drawn, size) {
-    size == options.size and any catalog.parse(_, _) returned list {
-      any figures.parse(_, _) returned stick_figures {
-        chart.shows(drawn, requested_observer(options), list.stars, stick_figures, options.faintest)
+    size == options.size
+      and chart.shows_bodies(drawn, options.planets)
+      and any catalog.parse(_, _) returned list {
+        any figures.parse(_, _) returned stick_figures {
+          chart.shows(
+            drawn,
+            requested_observer(options),
+            list.stars,
+            stick_figures,
+            options.faintest,
+          )
+        }
       }
-    }
   }
 
   // That chart is what's written, and no file is changed in any other way.

@@ -12,13 +12,14 @@ import ./layout { Line }
 import ./marks { Mark }
 import ./moon { Phase }
 import ./sky { Direction }
+import ./bodies { Body }
 
 const rim_width = 30
 
 pub fn render(chart: Chart, size: Diameter) -> Text { page(chart, size).xml() }
 
 fn page(chart: Chart, size: Diameter) -> Html {
-  claim result.text().bytes.contains(sky_markup(chart).text().bytes)
+  claim result.text().bytes.contains(layers(chart).text().bytes)
 
   """
     <svg xmlns="http://www.w3.org/2000/svg" width="{size.text()}" height="{size.text()}" viewBox="{-radius} {-radius} {2 * radius} {2 * radius}">
@@ -26,14 +27,24 @@ fn page(chart: Chart, size: Diameter) -> Html {
     <clipPath id="horizon"><circle r="{radius}"/></clipPath>
     <g clip-path="url(#horizon)">
     <circle r="{radius}" fill="white"/>
-    {bodies_markup(chart)}{guides()}
-    <g id="labels" font-family="Helvetica, Arial, sans-serif" text-anchor="middle">
-    {labels.for_chart(chart).map(label_markup)}</g>
-    {sky_markup(chart)}
+    {layers(chart)}
     {rim()}
     </g>
     </svg>
 
+    """
+}
+
+fn layers(chart: Chart) -> Html {
+  // The bodies are at the bottom, and the stars and lines on top.
+  claim result.text().bytes.starts_with(bodies_markup(chart).text().bytes)
+  claim result.text().bytes.ends_with(sky_markup(chart).text().bytes)
+
+  """
+    {bodies_markup(chart)}{guides()}
+    <g id="labels" font-family="Helvetica, Arial, sans-serif" text-anchor="middle">
+    {labels.for_chart(chart).map(label_markup)}</g>
+    {sky_markup(chart)}
     """
 }
 
@@ -185,32 +196,56 @@ fn direction_text(direction: Direction) -> Text {
 // The bodies go under everything else, and their inks are lighter than a star's or a line's, even
 // in black and white. A black planet would swallow a star that it passed.
 fn bodies_markup(chart: Chart) -> Html {
+  claim if chart.has_planets {
+    result.text().bytes.contains(marks_markup(chart.marks, moon.phase(chart.observer)).text().bytes)
+  }
+
   if not chart.has_planets { return "" }
   "<g id=\"bodies\">\n{marks_markup(chart.marks, moon.phase(chart.observer))}</g>\n"
 }
 
 fn marks_markup(drawn: [Mark], phase: Phase) -> Html {
+  claim result.text().bytes == drawn.flat_map(mark => mark_markup(mark, phase).text().bytes)
+
   var elements: Html = ""
   for mark in drawn { elements.add(mark_markup(mark, phase)) }
   elements
 }
 
 fn mark_markup(mark: Mark, phase: Phase) -> Html {
-  (fill, face): (Str, Html) = match mark.body {
-    :sun => ("#ffe680", sun_rays(mark))
-    :moon => ("#b8b8b8", lit_part(mark, phase))
-    else => ("#f08c2e", "")
+  claim result.text().bytes.contains(filled_circle(mark).text().bytes)
+
+  face: Html = match mark.body {
+    :sun => sun_rays(mark)
+    :moon => lit_part(mark, phase)
+    else => ""
   }
 
-  magnitude = mark.magnitude.map(own => "magnitude {own}, ") else ""
-  Point { x, y } = mark.center
-  """
-    <g><title>{mark.body.title}: {magnitude}{direction_text(mark.direction)}</title>
-    <circle cx="{x}" cy="{y}" r="{mark.radius}" fill="{fill}"/>{face}
-    <circle cx="{x}" cy="{y}" r="{mark.reach() - marks.edge_width / 2}" fill="none" stroke="#555555" stroke-width="{marks.edge_width}" pointer-events="all"/>
-    </g>
+  "<g><title>{mark_description(mark)}</title>\n{filled_circle(mark)}{face}\n{edge(mark)}\n</g>\n"
+}
 
-    """
+fn mark_description(mark: Mark) -> Text {
+  magnitude = mark.magnitude.map(own => "magnitude {own}, ") else ""
+  "{mark.body.title}: {magnitude}{direction_text(mark.direction)}"
+}
+
+table fill(body: Body) -> Str {
+  :sun  => "#ffe680"
+  :moon => "#b8b8b8"
+  else  => "#f08c2e"
+}
+
+fn filled_circle(mark: Mark) -> Html {
+  claim result.text()
+    .starts_with("<circle cx=\"{mark.center.x}\" cy=\"{mark.center.y}\" r=\"{mark.radius}\" fill=")
+
+  "<circle cx=\"{mark.center.x}\" cy=\"{mark.center.y}\" r=\"{mark.radius}\" fill=\"{fill(mark.body)}\"/>"
+}
+
+// A planet's ring, or a disc's outline. Pointing anywhere inside it shows the title.
+fn edge(mark: Mark) -> Html {
+  middle = mark.reach() - marks.edge_width / 2
+  "<circle cx=\"{mark.center.x}\" cy=\"{mark.center.y}\" r=\"{middle}\" fill=\"none\" stroke=\"#555555\" stroke-width=\"{marks.edge_width}\" pointer-events=\"all\"/>"
 }
 
 // Twelve dashes of a broad circle, inside the disc. They tell the Sun from a full Moon without
