@@ -67,7 +67,8 @@ None.
   takes the nearest one that's clear of the bodies and the cardinal letters.
 - Bodies are named after the caption is placed, in the order that they're drawn, and before stars and
   figures. With no room beside its body, a name takes the nearest clear place on the caption's grid,
-  with a thin pointer. The pointer may cross what's already there, and later names keep clear of it.
+  with a thin pointer. A place whose pointer would cross the caption or a name is a last resort, and
+  later names keep clear of the pointer. It may cross a star, a line, a body or a cardinal letter.
 - A body's name with no clear place anywhere is printed near the body, among the stars and lines, but
   clear of the rim, the bodies and other lettering.
 - A time outside the UTC years 1900 to 2050 exits with 2, before the files are read.

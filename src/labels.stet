@@ -71,7 +71,7 @@ pub fn for_chart(chart: Chart) -> List<Label> {
     else usual
   for line in caption { ink_both(line, edit page, edit bare_page) }
 
-  body_names = name_bodies(chart.marks, edit page, edit bare_page)
+  body_names = name_bodies(chart.marks, caption, edit page, edit bare_page)
 
   // Stars choose next, from the brightest, since a figure's name has more places to go.
   named = chart.dots.filter(dot => dot.star.magnitude <= faintest_named)
@@ -149,31 +149,42 @@ fn ink_both(label: Label, edit page: Layout, edit bare_page: Layout) {
   }
 }
 
-fn name_bodies(drawn: [Mark], edit page: Layout, edit bare_page: Layout) -> List<Label> {
+fn name_bodies(
+  drawn: [Mark],
+  caption: [Label],
+  edit page: Layout,
+  edit bare_page: Layout,
+) -> List<Label> {
   claim are_names_of(result, drawn)
 
-  var names = List<Label>()
+  var names = List<Label>(), lettering = caption.map(line => line.area())
   for mark in drawn {
-    name = place_body_name(mark, page)
-      else place_body_name(mark, bare_page)
+    name = place_body_name(mark, page, lettering)
+      else place_body_name(mark, bare_page, lettering)
       else panic("nine bodies and their lettering can't fill the disc")
     ink_both(name, edit page, edit bare_page)
+    lettering.push(name.area())
     names.push(name)
   }
 
   names
 }
 
-// Beside the body if there's room, and otherwise in the nearest clear place, if there is one.
-fn place_body_name(mark: Mark, page: Layout) -> Label? {
+// Beside the body if there's room, and otherwise in the nearest clear place, if there is one. A
+// place whose pointer would strike through other lettering is a last resort.
+fn place_body_name(mark: Mark, page: Layout, lettering: [Area]) -> Label? {
   claim if result is some(name) { name.style is :body_name and name.text == mark.body.title }
 
   beside = places_beside(mark_area(mark), mark.body.title, :body_name)
   if beside.first_where(choice => page.is_clear(choice.area())) is some(name) { return name }
 
   area = beside[0].area()
-  (x, y) = try grid_from(mark.center).first_where(((x, y)) => page.is_clear(Area { ..area, x, y }))
-  Label { ..beside[0], x, y, pointer: pointer_to(mark, Area { ..area, x, y }) }
+  clear =
+    grid_from(mark.center).map(((x, y)) => Area { ..area, x, y }).filter(at => page.is_clear(at))
+  nearest = try clear.first()
+  place = clear.first_where(at => not lettering.any(other => pointer_to(mark, at).crosses(other)))
+    else nearest
+  Label { ..beside[0], x: place.x, y: place.y, pointer: pointer_to(mark, place) }
 }
 
 // Places all over the disc, from the nearest to this point.

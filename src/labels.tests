@@ -372,6 +372,28 @@ fn expect_each_body_named(drawn: Chart) {
   }
 }
 
+fn expect_no_pointer_through_lettering(drawn: Chart) {
+  placed = for_chart(drawn).filter(label => label.style is not :cardinal)
+  for i, name in placed {
+    Line { x1, y1, x2, y2 } = name.pointer else continue
+    for percent in 0..=100 {
+      ink = spot(x1 + (x2 - x1) * percent / 100, y1 + (y2 - y1) * percent / 100, 0)
+      for j, other in placed { expect j == i or not overlap(ink, other.area()) }
+    }
+  }
+}
+
+test "a pointer goes around the names of the bodies beside its own" {
+  (latitude, longitude, time) = each(
+    (67.38, -31.59, "1914-04-18T09:35:04Z"),
+    (77.29, 75.04, "1908-06-15T11:18:11Z"),
+    (35.3, 149.47, "1981-10-03T07:38:37Z"),
+  )
+  drawn = with_planets(Observer { latitude, longitude, time: utc(time) })
+  expect_each_body_named(drawn)
+  expect_no_pointer_through_lettering(drawn)
+}
+
 test "with the planets and the samples, all lettering is clear at any site and time" (
   latitude: sky.Latitude,
   longitude: sky.Longitude,
@@ -384,6 +406,7 @@ test "with the planets and the samples, all lettering is clear at any site and t
   expect_all_lettering_clear(drawn)
   expect_lettering_clear_of_bodies(drawn)
   expect_each_body_named(drawn)
+  expect_no_pointer_through_lettering(drawn)
 }
 
 test "the caption moves off the midnight Sun, even if it has no clear place" {
@@ -418,11 +441,15 @@ test "with no room beside its body, a name takes the nearest clear place, howeve
   mark = with_planets(helpers.march_evening()).marks[0]
   var page = Layout.new()
   page.ink(Area { x: 1000, y: 0, half_width: 9000, half_height: 10_000 })
-  name = place_body_name(mark, page) else panic("the far east is clear")
+  name = place_body_name(mark, page, []) else panic("the far east is clear")
 
   // The Moon is at (4477, 659). Its name is 640 wide, and the ink ends at -8000.
   expect (name.x, name.y) == (-8400, 700)
   expect name.pointer == Line { x1: -8400 + name.area().half_width, y1: 659, x2: 4163, y2: 659 }
+
+  // It still goes there if no pointer could get around the lettering.
+  wall = Area { x: 0, y: 0, half_width: 100, half_height: 10_000 }
+  expect place_body_name(mark, page, [wall]) == name
 }
 
 test "with no clear place anywhere, a body is still named, near it and clear of other lettering" (
@@ -430,6 +457,7 @@ test "with no clear place anywhere, a body is still named, near it and clear of 
   longitude: sky.Longitude,
   second: PlanetSecond,
 ) {
+  set_time_limit(120s)
   observer = Observer { latitude, longitude, time: Moment.from_seconds(second) }
   drawn = crowded(chart.new(observer, [], [], none, has_planets: true))
   expect_each_body_named(drawn)

@@ -4,6 +4,17 @@ import ./disc { Point }
 pub data Area { x: Int, y: Int, half_width: Size, half_height: Size }
 pub data Line { x1: Int, y1: Int, x2: Int, y2: Int }
 
+pub fn Line.crosses(self, area: Area) -> Bool {
+  across = @x2 - @x1
+  down = @y2 - @y1
+
+  // They're apart if there's a gap between them in x, in y, or at right angles to the line.
+  sideways = (area.x - @x1) * down - (area.y - @y1) * across
+  (@x1 + @x2 - 2 * area.x).abs() <= across.abs() + 2 * area.half_width
+    and (@y1 + @y2 - 2 * area.y).abs() <= down.abs() + 2 * area.half_height
+    and sideways.abs() <= area.half_width * down.abs() + area.half_height * across.abs()
+}
+
 // The disc is divided into square cells, so a search takes no longer on a crowded chart.
 pub const cell_size = 40
 const cells_across = 2 * disc.radius / cell_size + 1
