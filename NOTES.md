@@ -1,7 +1,9 @@
 # Notes
 
 ## Open questions
-None.
+- When the Moon is within about 2° of the horizon, the rim cuts off part of its disc, and that may be
+  all of a thin crescent. Should it be drawn whole, a little above its place? For now it's cut off,
+  which keeps rule 2 and the 0.3°.
 
 ## Rules that must always hold
 1. Every star is drawn where it is in my sky at that time, and a star that has set isn't drawn.
@@ -44,8 +46,8 @@ None.
   Its room is that of Latin, Greek or Cyrillic letters in Helvetica or Arial, and a guess for others.
 - The caption's usual place is by the N on a chart for the equator or north of it, and otherwise by
   the S. If that isn't clear, as a name's has to be, its lines move together to the nearest clear
-  place, on a grid of hundredths of the radius. If there's none, it stays in its usual place. It's
-  placed before the names, which keep clear of it.
+  place, on a grid of hundredths of the radius. If there's none, it stays in its usual place,
+  unless that's on a body. It's placed before the names, which keep clear of it.
 - In a browser, pointing at a dot shows its star's coordinates, magnitude, altitude and azimuth.
 - `--out` may not name an input.
 

@@ -13,7 +13,8 @@ the rim. North is at the top and east on the left, as they are when you hold the
 |-|-|
 | `--lat`, `--lon` | The site, in degrees. North and east are positive. |
 | `--time` | The moment, in UTC or with an offset such as `+02:00`. |
-| `--faintest` | Leaves out stars that are fainter than this magnitude. By default, all are drawn. |
+| `--faintest` | Leaves out stars and planets that are fainter than this magnitude. By default, all are drawn. |
+| `--planets` | Adds the Sun, the Moon and the planets. The time has to be in the UTC years 1900 to 2050. |
 | `--size` | The chart's width in `mm`, `cm`, `in` or `px`. By default, 180mm. |
 | `-o`, `--out` | Saves the chart to a file. By default, it's printed to standard output. |
 
@@ -26,6 +27,20 @@ Every chart has the same scale and says where and when it's for, so a set can be
 
 The exit code is 1 for a mistake in a file, 2 for a wrong option or a file that can't be read, and 3
 if the chart couldn't be written.
+
+## The Sun, Moon and planets
+
+With `--planets`, each of the Sun, the Moon and the planets from Mercury to Neptune is drawn and named
+if it's up. A planet is an orange dot in a thin ring, as large as a star of its magnitude. The Sun is
+a yellow disc with rays, and the Moon a gray one whose lit part is white and faces the Sun. Stars and
+lines are drawn on top of them all. In a browser, pointing at one shows its altitude and azimuth, and
+a planet's magnitude.
+
+The caption gains a line such as `Night, Moon 41% waxing`, which warns of `Daylight`, or of `Civil`,
+`Nautical` or `Astronomical twilight`.
+
+If you've typed a planet into your star list, take it out: with `--planets`, a star with exactly a
+body's name, such as `Mars`, is a mistake.
 
 ## The files
 
@@ -57,6 +72,12 @@ from memory, and haven't been checked against a published catalog.
 - Stars are precessed from J2000 to the chart's date, but proper motion, nutation and aberration are
   left out. A chart for a year that's thousands of years away is only a rough one, and comes with no
   warning.
+- `--planets` only takes the UTC years 1900 to 2050, and exits with 2 for any other time. In those
+  years a body is within 0.3° of its place. Jupiter and Saturn may be about 0.2° out, and the others
+  about 0.05°.
+- The Sun's and the Moon's discs are about 8 to 16 times their real width, so they often overlap when
+  there's no eclipse. One that's near the horizon is cut off at the rim, which may take the Moon's lit
+  side. The Moon isn't darkened in its own eclipses.
 - Two kinds of damage to a star list aren't caught. A line that's cut to a whole magnitude, such as
   `1.6` to `1`, is read with that magnitude. A line that runs into the next before its first
   coordinate is recognizable, as in `Vega 18h3Deneb 20h41m25.9s ...`, becomes part of the next star's
@@ -64,11 +85,11 @@ from memory, and haven't been checked against a published catalog.
 
 ## What's proved, and what's tested
 
-The proofs cover the runs that don't crash. They take a star's direction in the sky, and the
-projection of a direction onto the chart, as given: those two are only tested.
+The proofs cover the runs that don't crash. They take a star's or a body's direction in the sky, a
+planet's magnitude, and the projection of a direction onto the chart, as given: those are only tested.
 
 Proved:
-- No star's center and no point of a constellation line is outside the horizon circle.
+- No star's or body's center and no point of a constellation line is outside the horizon circle.
 - The chart has one dot for each star that's up and bright enough, and no others. Each is centered on
   its own star's place.
 - The chart has one path for each segment that has a star up, under its figure's name, and no others.
@@ -76,13 +97,21 @@ Proved:
   ten-thousandth of the radius, where the segment meets the horizon, to within two ten-thousandths in
   each coordinate.
 - A fainter star never has a larger dot. From magnitude -5 to 8, it has a smaller one.
-- A chart's lettering has both lines of the caption, once. If they move, they move together, and keep
-  their words and size.
+- With `--planets`, the chart has each body that's up and bright enough, once and at its own place,
+  and no other. `--faintest` never leaves out the Sun or the Moon. Without `--planets`, it has none.
+  All of the above, about stars and lines, holds either way.
+- A planet's dot is as large as a star's of that magnitude. The Sun's and the Moon's discs are one
+  size, and larger than any dot.
+- A chart's lettering has both lines of the caption, or all three with `--planets`, once. If they move,
+  they move together, and keep their words and size. It also has one name for each body on the chart.
 - The SVG has a circle for each dot, with its center and radius, and a separate stroke for each path,
-  through all of its points in order.
-- The command draws that chart for the site, time and faintest magnitude that it was given, from the
-  stars and figures that it read. If it finds a mistake in either file, it writes no chart.
-- Each star that's read from a line is kept.
+  through all of its points in order. It has a circle for each body too, with its center and radius,
+  and those come before the lettering, the lines and the stars.
+- The command draws that chart for the site, time, faintest magnitude and `--planets` that it was
+  given, from the stars and figures that it read. If it finds a mistake in either file, it writes no
+  chart.
+- Each star that's read from a line is kept. With `--planets`, no list is accepted that has a star
+  with a body's name.
 - A right ascension is read as tenths of a second. Any that's accepted prints back as the same text,
   and each tenth of a second in the day has a text that reads back as that number.
 - A declination is read as seconds of arc, and each has a text that reads back as that number.
@@ -90,6 +119,11 @@ Proved:
 Only tested:
 - A star's direction, and so whether it's up, and the projection. They're compared with Meeus's worked
   examples, and with other formulas on 120,000 stars.
+- A body's direction, a planet's magnitude, the Moon's phase, that its lit side faces the Sun, and the
+  caption's third line. They're compared with Meeus's examples and with known transits and eclipses,
+  and with another theory in the SVG of 600 charts from 1900 to 2050. The formulas and those examples
+  were written from memory. The only outside check is the owner's four charts.
+- The bodies' inks, rings and titles, and that the Moon is drawn over the Sun.
 - That a path follows its great circle between its ends. That's checked in the SVG of 2,000 figures.
 - The rest of the SVG: that it has no other dots or lines, that the whole disc is in view, and that
   the width of dots, lines and letters is clipped to the horizon.
@@ -100,10 +134,12 @@ Only tested:
   are tried, and that the lettering is written into the SVG. That the samples always leave it a clear
   place is tested at generated sites and times.
 - The placing of names, and that they have room for Arial's Latin, Greek and Cyrillic letters.
-- Reading the options, and the exit codes.
+- That the caption and the names keep clear of the bodies, and that a body's name is inside the rim,
+  and beside it or joined to it by a pointer, however crowded the chart is.
+- Reading the options, the limit on the years, and the exit codes.
 - The steps after the SVG is put together: replacing the characters that XML forbids, and printing the
   text or saving it all or nothing.
 
 Checked at run time: that a sine or a tangent is in range when it's turned into a coordinate, that a
-direction is up when it's projected, that a heading has a length of 1, and that a segment's stars
-aren't opposite.
+direction is up when it's projected, that a heading has a length of 1, that a segment's stars aren't
+opposite, that a body's direction and magnitude are finite, and that a place was found for its name.
