@@ -1,9 +1,10 @@
 # Notes
 
 ## Open questions
-- When the Moon is within about 2° of the horizon, the rim cuts off part of its disc, and that may be
-  all of a thin crescent. Should it be drawn whole, a little above its place? For now it's cut off,
-  which keeps rule 2 and the 0.3°.
+- A title is one line at the caption's size, so one of more than about 170 letters can't be inside the
+  rim. Should it be broken into lines, or set smaller? For now it exits with 2, which keeps rules 2, 7
+  and 12. More lines would also let a title of over about 65 letters stay by the N or the S, where
+  now it has to move inward, often among the stars.
 
 ## Rules that must always hold
 1. Every star is drawn where it is in my sky at that time, and a star that has set isn't drawn.
@@ -21,6 +22,8 @@
    and one that has set isn't drawn.
 10. The Moon's lit side faces the Sun.
 11. Adding `--planets` never moves, hides or removes a star or a line.
+12. A chart that's given a title shows it once, word for word.
+13. A chart without `--title` is exactly what it would be if there were no such option.
 
 ## Other rules
 - The projection is stereographic. Dashed rings mark altitudes of 30° and 60°, a cross the zenith,
@@ -47,13 +50,14 @@
 - The caption's usual place is by the N on a chart for the equator or north of it, and otherwise by
   the S. If that isn't clear, as a name's has to be, its lines move together to the nearest clear
   place, on a grid of hundredths of the radius. If there's none, it stays in its usual place,
-  unless that's on a body. It's placed before the names, which keep clear of it.
+  unless that's on a body or too narrow for its title. It's placed before the names, which keep clear of it.
 - In a browser, pointing at a dot shows its star's coordinates, magnitude, altitude and azimuth.
 - `--out` may not name an input.
 
 ## Other rules, with `--planets`
 - A body is drawn if its center is up, within 0.3° of where it's seen from the site, without
   refraction. What would reach past the rim is clipped there, even if it's the Moon's lit side.
+  A low Moon is never moved up to show it whole.
 - A planet's dot follows the stars' scale, and has a thin ring. Its magnitude is rounded to a tenth
   before `--faintest` is applied. `--faintest` never leaves out the Sun or the Moon.
 - The Sun and the Moon are discs of one size, larger than any dot. The Moon's lit part is the paler,
@@ -61,12 +65,13 @@
 - Bodies are drawn under everything else, and in lighter inks, so that a star, a line or a letter
   shows on top of one. The Sun is lowest, then the Moon, and then the planets from the brightest.
 - Pointing at a body shows its name, altitude and azimuth, and a planet's magnitude.
-- The caption's third line begins `Daylight` if the Sun's center is at 0° or higher, `Civil twilight`
+- The caption's last line begins `Daylight` if the Sun's center is at 0° or higher, `Civil twilight`
   from -6°, `Nautical twilight` from -12°, `Astronomical twilight` from -18°, and otherwise `Night`.
 - That line gives the Moon's whole percentage lit, even if it's down. It's `waxing` from new to full,
   and otherwise `waning`. Both are as seen from the Earth's center, as in an almanac.
 - The caption and all names keep clear of the bodies, however faint. A caption with no clear place
-  takes the nearest one that's clear of the bodies and the cardinal letters.
+  takes the nearest one that's clear of the bodies and the cardinal letters. Only one with a very long
+  title can lack even that.
 - Bodies are named after the caption is placed, in the order that they're drawn, and before stars and
   figures. With no room beside its body, a name takes the nearest clear place on the caption's grid,
   with a thin pointer. A place whose pointer would cross the caption or a name is a last resort, and
@@ -76,3 +81,15 @@
 - A time outside the UTC years 1900 to 2050 exits with 2, before the files are read.
 - A star with exactly a body's name, such as `Mars`, is a mistake on its line, even if it has set.
   `MARS` and `Mars 2027` aren't, and nor is a figure with such a name.
+
+## Other rules, with `--title`
+- The title is the caption's first line, with the others' size, ink and spacing. By the N it takes the
+  time's usual place, and the others go one lower. By the S they stay, and it goes above them.
+- Only the ordinary space is dropped at the ends or run together. A no-break space prints as typed.
+- A title is refused if it has nothing but spaces of any kind and invisible characters. So is one with
+  a control character, U+2028 or U+2029, or with what an SVG can't hold: U+FFFE, U+FFFF, or bytes that
+  aren't UTF-8. Joiners and marks of direction are kept.
+- A title's room is reckoned as a name's is, but with less to spare if it's long. It's refused if that
+  is over 97% of the chart's width, whatever the sky and `--size` are, before the files are read.
+- A titled caption with no clear place takes the nearest one that's inside the rim's ticks and clear of
+  the cardinal letters and the bodies. If the bodies leave it none, it's printed over them.
