@@ -6,6 +6,7 @@ import ./magnitudes { DotRadius, Magnitude }
 import ./marks { Mark }
 import ./segments
 import ./sky { Direction, Observer, Sky }
+import ./titles { Title }
 
 pub data Dot { star: Star, direction: Direction, center: Point, radius: DotRadius }
 
@@ -19,6 +20,7 @@ pub data Chart {
   outlines: List<Outline>,
   has_planets: Bool,
   marks: List<Mark>,
+  title: Title?,
 }
 
 // Whether the chart shows this sky, and nothing else.
@@ -105,6 +107,7 @@ pub fn new(
   figures: [Figure],
   faintest: Magnitude?,
   has_planets: Bool = false,
+  title: Title? = none,
 ) -> Chart {
   // The stars' dots and the lines are the same, with the planets or without.
   claim shows(result, observer, stars, figures, faintest)
@@ -118,6 +121,7 @@ pub fn new(
     outlines: outlines(view, figures),
     has_planets,
     marks: if has_planets { marks.in_view(observer, faintest) } else { [] },
+    title,
   }
 }
 

@@ -2,8 +2,11 @@
 import time
 import ./entries { Mistake }
 import ./sky { Observer }
+import ./titles { Title }
 
 pub fn utc(text: Str) -> Moment { time.parse(text) else panic("a test's time is valid") }
+
+pub fn title(text: Str) -> Title { Title.read(text) else panic("a test's title is valid") }
 
 // Returns the line and the message of the mistake that `parse` finds.
 pub fn mistake_from(parse: fn() fails Mistake) -> Text {

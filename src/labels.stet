@@ -295,23 +295,24 @@ fn cardinal_points() -> List<Label> {
 
 // Says where and when the chart is for, so that printed charts can be told apart.
 fn usual_caption(chart: Chart) -> List<Label> {
-  claim result.size == if chart.has_planets { 3 } else { 2 }
+  claim result.size
+    == (if chart.has_planets { 3 } else { 2 }) + (if chart.title is none { 0 } else { 1 })
   claim every line in result { line.style is :caption }
 
   var place = site_text(chart.observer)
   if chart.faintest is some(limit) { place.add(", to magnitude {limit}") }
 
+  var lines: List<Text> = [time_text(chart.observer.time), place]
+  if chart.title is some(title) { lines.insert(0, title.text()) }
+  if chart.has_planets { lines.push(conditions.text(chart.observer)) }
+
   // It goes below the visible pole, since the stars there climb higher later, and those that skim
   // the opposite horizon never do.
   y = if chart.observer.latitude >= 0.0 { -caption_distance } else { caption_distance }
-  var lines: List<Text> = [time_text(chart.observer.time), place]
   var top = y - caption_spacing / 2
-  if chart.has_planets {
-    lines.push(conditions.text(chart.observer))
 
-    // The caption grows toward the zenith, and not into the S.
-    if y > 0 { top -= caption_spacing }
-  }
+  // The caption grows toward the zenith, and not into the S.
+  if y > 0 { top -= (lines.size - 2) * caption_spacing }
 
   List.filled_by(lines.size, i => Label {
     text: lines[i],

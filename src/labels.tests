@@ -185,6 +185,7 @@ fn expect_whole_caption_inside_rim(drawn: Chart) {
   lines = caption_of(drawn)
   limit = drawn.faintest.map(magnitude => ", to magnitude {magnitude}") else ""
   var expected: List<Text> = [time_text(drawn.observer.time), site_text(drawn.observer) + limit]
+  if drawn.title is some(title) { expected.insert(0, title.text()) }
   if drawn.has_planets { expected.push(conditions.text(drawn.observer)) }
   expect lines.map(line => line.text) == expected
   for i, line in lines {
@@ -470,4 +471,40 @@ test "with no clear place anywhere, a body is still named, near it and clear of 
   for i, name in placed.filter(label => label.style is :body_name) {
     expect distance_from(drawn.marks[i], name.x, name.y) < 2000.0
   }
+}
+
+fn titled(drawn: Chart, text: Str) -> Chart { Chart { ..drawn, title: helpers.title(text) } }
+
+test "by the N, a title goes where the time was, and the other lines go one lower" {
+  plain = chart.new(helpers.march_evening(), [], [], none, has_planets: each(false, true))
+  lines = caption_of(titled(plain, "Open evening"))
+  expect lines[0] == Label { ..caption_of(plain)[0], text: "Open evening" }
+  expect lines[1..] == caption_of(plain).map(line => Label { ..line, y: line.y + 320 })
+}
+
+test "by the S, a title goes above the time, and the other lines stay where they were" {
+  plain = chart.new(helpers.conjunction(), [], [], none, has_planets: each(false, true))
+  lines = caption_of(titled(plain, "Open evening"))
+  expect lines[0] == Label { ..lines[1], text: "Open evening", y: lines[1].y - 320 }
+  expect lines[1..] == caption_of(plain)
+}
+
+test "a title moves with the other lines, until they're all clear of Capella and its line" {
+  list = catalog.parse(capella)
+  auriga = figures.parse("Auriga: Capella, Menkalinan", list)
+  plain = chart.new(helpers.london("2027-07-15T21:00:00Z"), list.stars, auriga, none)
+  drawn = titled(plain, "Summer camp")
+  expect caption_of(drawn) != usual_caption(drawn)
+  expect_whole_caption_inside_rim(drawn)
+  expect_all_lettering_clear(drawn)
+}
+
+test "a name keeps clear of a title that reaches past the other lines" {
+  dot = Dot { ..from_the_pole([star_on_caption(1.0)]).dots[0], center: disc.polar(9250, 18.7) }
+  plain = Chart { ..from_the_pole([]), dots: [dot] }
+  drawn = titled(plain, "Year 5 star night, on the school field")
+  names = [plain, drawn].map(each_one => for_chart(each_one).last() else panic("it's lettered"))
+  expect names.all(name => name.text == "Spot") and caption_of(drawn) == usual_caption(drawn)
+  expect overlap(names[0].area(), caption_of(drawn)[0].area())
+  expect_all_lettering_clear(drawn)
 }

@@ -23,7 +23,7 @@ fn page(chart: Chart, size: Diameter) -> Html {
 
   """
     <svg xmlns="http://www.w3.org/2000/svg" width="{size.text()}" height="{size.text()}" viewBox="{-radius} {-radius} {2 * radius} {2 * radius}">
-    <title>The sky from {labels.site_text(chart.observer)} at {labels.time_text(chart.observer.time)}</title>
+    <title>{page_title(chart)}</title>
     <clipPath id="horizon"><circle r="{radius}"/></clipPath>
     <g clip-path="url(#horizon)">
     <circle r="{radius}" fill="white"/>
@@ -33,6 +33,12 @@ fn page(chart: Chart, size: Diameter) -> Html {
     </svg>
 
     """
+}
+
+// A browser shows this on its tab.
+fn page_title(chart: Chart) -> Text {
+  own = chart.title.map(title => "{title}: ") else ""
+  "{own}The sky from {labels.site_text(chart.observer)} at {labels.time_text(chart.observer.time)}"
 }
 
 fn layers(chart: Chart) -> Html {

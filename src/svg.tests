@@ -130,3 +130,13 @@ test "a body's name is printed, with a pointer if it isn't beside the body" {
   expect lines[saturn + 1]
     == `<line x1="7744" y1="2574" x2="7744" y2="2400" stroke="#444444" stroke-width="10"/>`
 }
+
+test "a title is in the caption and begins the page's own, and can't break the markup" {
+  title = helpers.title("</text> Q&A #2")
+  page = render(chart.new(helpers.march_evening(), [], [], none, title: title), diameter.standard)
+  escaped = "&lt;/text&gt; Q&amp;A #2"
+  expect page.lines().filter(line => line.contains("#2")).join("\n") == """
+    <title>{escaped}: The sky from 51.48°N 0.1°W at 2027-03-14 21:00:00 UTC</title>
+    <text x="0" y="-8678" font-size="230" fill="#444444">{escaped}</text>
+    """
+}
