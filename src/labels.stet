@@ -7,9 +7,11 @@ import ./layout { Area, Layout, Line }
 import ./magnitudes { Magnitude }
 import ./marks { Mark }
 import ./sky { Observer }
+import ./titles { Title }
 
 pub table Style | font_size: Int {
   cardinal      | 520
+  title         | 230
   caption       | 230
   figure_name   | 220
   body_name     | 210
@@ -30,6 +32,12 @@ const cardinal_distance = 9400
 const caption_distance = 8600
 const caption_spacing = 320
 
+// This much fits inside the rim's ticks, just above or below the E and the W.
+const widest_title = 19_400
+
+// A title has at most this much more room than Arial needs, in case it's printed in a wider font.
+const title_slack = 1000
+
 // A caption or a body's name that has to move tries places this far apart, all over the disc.
 const grid_step = 100
 
@@ -44,7 +52,10 @@ const faintest_avoided: Magnitude = 4.5
 
 pub fn for_chart(chart: Chart) -> List<Label> {
   // Every chart has its whole caption, once.
-  claim is_moved_whole(result.filter(label => label.style is :caption), usual_caption(chart))
+  claim is_moved_whole(
+    result.filter(label => label.style is :title | :caption),
+    usual_caption(chart),
+  )
 
   // Each body that's drawn is named once, and no other is.
   claim are_names_of(result.filter(label => label.style is :body_name), chart.marks)
@@ -52,6 +63,7 @@ pub fn for_chart(chart: Chart) -> List<Label> {
   cardinals = cardinal_points()
   var page = Layout.new(), names = List<Label>()
   for label in cardinals { page.ink(label.area()) }
+  empty_page = copy page
   for mark in chart.marks { page.ink(mark_area(mark)) }
 
   // Lettering that can't be left out falls back on this page, which has no stars or lines.
@@ -64,11 +76,13 @@ pub fn for_chart(chart: Chart) -> List<Label> {
     for path in outline.paths { page.ink_path(path) }
   }
 
-  // The caption chooses before the names, since it can't be left out.
+  // The caption chooses before the names, since it can't be left out. If it has no clear place, it
+  // still has to get off a body, or to where the rim won't cut its title.
   usual = usual_caption(chart)
+  has_title = chart.title is not none
   caption = place_caption(usual, page)
     else (if chart.has_planets { place_caption(usual, bare_page) } else { none })
-    else usual
+    else (if has_title { place_titled_caption(usual, empty_page) } else { usual })
   for line in caption { ink_both(line, edit page, edit bare_page) }
 
   body_names = name_bodies(chart.marks, caption, edit page, edit bare_page)
@@ -85,11 +99,11 @@ pub fn for_chart(chart: Chart) -> List<Label> {
     place_first(places_within(outline), edit page, edit names)
   }
 
-  // No other label is in the caption's style.
-  proof filter_none(cardinals, label => label.style is :caption)
-  proof filter_all(caption, label => label.style is :caption)
-  proof filter_none(body_names, label => label.style is :caption)
-  proof filter_none(names, label => label.style is :caption)
+  // No other label is in the caption's styles.
+  proof filter_none(cardinals, label => label.style is :title | :caption)
+  proof filter_all(caption, label => label.style is :title | :caption)
+  proof filter_none(body_names, label => label.style is :title | :caption)
+  proof filter_none(names, label => label.style is :title | :caption)
 
   // Nor is any other in the style of the bodies' names.
   proof filter_none(cardinals, label => label.style is :body_name)
@@ -128,6 +142,17 @@ fn place_caption(usual: [Label], page: Layout) -> List<Label>? {
   })
 
   usual.map(line => Label { ..line, x: line.x + right, y: line.y + below })
+}
+
+fn place_titled_caption(usual: [Label], empty_page: Layout) -> List<Label> {
+  claim is_moved_whole(result, usual)
+
+  place_caption(usual, empty_page) else panic("a title that doesn't fit has been refused")
+}
+
+// Whether every chart has a place for this title inside the rim.
+pub fn has_room_for(title: Title) -> Bool {
+  2 * Label { text: title.text(), style: :title, x: 0, y: 0 }.area().half_width <= widest_title
 }
 
 // These reach the whole disc, from either of the caption's usual places.
@@ -235,8 +260,31 @@ fn text_width(text: Str) -> Int {
   width
 }
 
+// `text_width` is about a third too much for ordinary words. Over a long title, that would drive
+// the caption far from its place, or refuse a title that fits. So these are Arial's own widths.
+const arial_widths: List<(Int, Text)> = [
+  (24, "ijl'’"),
+  (28, " ftI,.:/"),
+  (34, "r-()"),
+  (50, "cksvxyzJ"),
+  (56, "abdeghnopquL0123456789"),
+  (62, "FTZ"),
+  (68, "ABEKPSVXY"),
+  (74, "wCDHNRU"),
+  (84, "mM"),
+]
+
+fn close_width(letter: Char) -> Int {
+  arial_widths.first_where(((_, letters)) => letters.chars.has(letter))?.0
+    else text_width("{letter}")
+}
+
 fn Label.area(self) -> Area {
-  width = text_width(@text) * @style.font_size / 100
+  var width = text_width(@text) * @style.font_size / 100
+  if @style is :title {
+    width = min(width, @text.char_list().sum(close_width) * @style.font_size / 100 + title_slack)
+  }
+
   Area { x: @x, y: @y, half_width: width / 2 + 20, half_height: @style.font_size * 6 / 10 }
 }
 
@@ -297,7 +345,7 @@ fn cardinal_points() -> List<Label> {
 fn usual_caption(chart: Chart) -> List<Label> {
   claim result.size
     == (if chart.has_planets { 3 } else { 2 }) + (if chart.title is none { 0 } else { 1 })
-  claim every line in result { line.style is :caption }
+  claim every line in result { line.style is :title | :caption }
 
   var place = site_text(chart.observer)
   if chart.faintest is some(limit) { place.add(", to magnitude {limit}") }
@@ -316,7 +364,7 @@ fn usual_caption(chart: Chart) -> List<Label> {
 
   List.filled_by(lines.size, i => Label {
     text: lines[i],
-    style: :caption,
+    style: if i == 0 and chart.title is not none { :title } else { :caption },
     x: 0,
     y: top + i * caption_spacing,
   })

@@ -129,7 +129,7 @@ test "a label's area is as wide as its text is printed, whatever its letters are
 }
 
 fn caption_of(drawn: Chart) -> List<Label> {
-  for_chart(drawn).filter(label => label.style is :caption)
+  for_chart(drawn).filter(label => label.style is :title | :caption)
 }
 
 fn Chart.bright_spots(self) -> List<Area> {
@@ -478,14 +478,14 @@ fn titled(drawn: Chart, text: Str) -> Chart { Chart { ..drawn, title: helpers.ti
 test "by the N, a title goes where the time was, and the other lines go one lower" {
   plain = chart.new(helpers.march_evening(), [], [], none, has_planets: each(false, true))
   lines = caption_of(titled(plain, "Open evening"))
-  expect lines[0] == Label { ..caption_of(plain)[0], text: "Open evening" }
+  expect lines[0] == Label { ..caption_of(plain)[0], text: "Open evening", style: :title }
   expect lines[1..] == caption_of(plain).map(line => Label { ..line, y: line.y + 320 })
 }
 
 test "by the S, a title goes above the time, and the other lines stay where they were" {
   plain = chart.new(helpers.conjunction(), [], [], none, has_planets: each(false, true))
   lines = caption_of(titled(plain, "Open evening"))
-  expect lines[0] == Label { ..lines[1], text: "Open evening", y: lines[1].y - 320 }
+  expect lines[0] == Label { ..lines[1], text: "Open evening", style: :title, y: lines[1].y - 320 }
   expect lines[1..] == caption_of(plain)
 }
 
@@ -507,4 +507,77 @@ test "a name keeps clear of a title that reaches past the other lines" {
   expect names.all(name => name.text == "Spot") and caption_of(drawn) == usual_caption(drawn)
   expect overlap(names[0].area(), caption_of(drawn)[0].area())
   expect_all_lettering_clear(drawn)
+}
+
+test "a title is never measured as narrower than it's printed" {
+  for (width, letters) in arial.widths {
+    expect letters.chars.all(letter => close_width(letter) >= width)
+  }
+}
+
+const long_title = "Royal Astronomical Society of Canada, Kitchener-Waterloo Centre: Perseid watch "
+  + "at Conestogo Lake Conservation Area, Thursday 12 August 2027, 10:30 pm EDT"
+
+// This has no room for even the narrowest letter more.
+const widest = "n".repeat(142) + "i"
+
+test "a title has room if it fits across the disc" {
+  expect has_room_for(helpers.title(each(long_title, widest)))
+  expect not has_room_for(helpers.title(each(widest + "i", "W".repeat(90), "星".repeat(85))))
+  expect 2 * usual_caption(titled(from_the_pole([]), widest))[0].area().half_width > 19_350
+}
+
+test "a title that's too wide for the usual place moves the caption in, and no further" {
+  expect caption_places(titled(from_the_pole([]), long_title[..60]))[0] == (0, -8760)
+  drawn = titled(from_the_pole([]), long_title[..100])
+  expect_whole_caption_inside_rim(drawn)
+  title = caption_of(drawn)[0].area()
+  expect title.x == 0 and not Layout.new().is_clear(Area { ..title, y: title.y - 100 })
+}
+
+test "with no clear place, a titled caption stays in its usual one if the title fits there" {
+  drawn = titled(caged_sky(), "Year 5 star night")
+  expect caption_places(drawn) == [(0, -8760), (0, -8440), (0, -8120)]
+}
+
+fn expect_no_lettering_overlaps(drawn: Chart) {
+  areas = for_chart(drawn).map(label => label.area())
+  for i, area in areas { expect not areas[..i].any(earlier => overlap(earlier, area)) }
+}
+
+test "a long title is inside the rim and off the cardinal letters, even with no clear place" {
+  observer = each(helpers.march_evening(), helpers.conjunction())
+  plain = crowded(chart.new(observer, [], [], none, has_planets: each(false, true)))
+  drawn = titled(plain, each(long_title[..100], long_title, widest))
+  expect_whole_caption_inside_rim(drawn)
+  expect_no_lettering_overlaps(drawn)
+}
+
+test "a title that the bodies leave no place for is printed over them, and they're still named" {
+  observer = Observer { latitude: 0.0, longitude: 0.0, time: utc("2027-04-02T12:00:00Z") }
+  drawn = titled(with_planets(observer), widest)
+  expect drawn.marks.any(mark => overlap(mark_area(mark), caption_of(drawn)[0].area()))
+  expect_whole_caption_inside_rim(drawn)
+  expect_no_lettering_overlaps(drawn)
+  expect_each_body_named(drawn)
+}
+
+type TitleLength = Int where 1 <= it <= long_title.size
+
+test "with the samples, a title of any length is whole and has no other lettering on it" (
+  latitude: sky.Latitude,
+  longitude: sky.Longitude,
+  second: PlanetSecond,
+  length: TitleLength,
+  has_planets: Bool,
+) {
+  set_time_limit(120s)
+  sampled = with_planets(Observer { latitude, longitude, time: Moment.from_seconds(second) })
+  plain = if has_planets { sampled } else { Chart { ..sampled, has_planets, marks: [] } }
+  drawn = titled(plain, long_title[..length])
+  expect_whole_caption_inside_rim(drawn)
+  expect_no_lettering_overlaps(drawn)
+  expect_each_body_named(drawn)
+  if length <= 100 { expect_lettering_clear_of_bodies(drawn) }
+  if length <= 30 { expect_all_lettering_clear(drawn) }
 }

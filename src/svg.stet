@@ -98,11 +98,11 @@ fn rim() -> Html {
 }
 
 table ink(style: Style) -> Str {
-  :cardinal    => "black"
-  :caption     => "#444444"
-  :figure_name => "#3c62a0"
-  :body_name   => "#8a4500"
-  :star_name   => "#444444"
+  :cardinal          => "black"
+  :title or :caption => "#444444"
+  :figure_name       => "#3c62a0"
+  :body_name         => "#8a4500"
+  :star_name         => "#444444"
 }
 
 fn label_markup(label: Label) -> Html {
