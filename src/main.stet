@@ -8,9 +8,11 @@ import ./chart
 import ./diameter { Diameter }
 import ./entries { Mistake }
 import ./figures
+import ./labels
 import ./magnitudes { Magnitude }
 import ./sky { Latitude, Longitude, Observer }
 import ./svg
+import ./titles { Title }
 
 // Draws the sky above a place, at a time, as an SVG star chart.
 data Options {
@@ -21,11 +23,14 @@ data Options {
   time: Moment,  // in UTC, like 2027-01-07T21:00:00Z
   faintest: Magnitude?,  // leave out the stars that are fainter than this
   planets: Bool,  // add the Sun, the Moon and the planets, and say how dark it is
+  title: Title?,  // put this line at the top of the caption, like "Year 5 star night"
   size: Diameter = diameter.standard,  // the chart's width, in mm, cm, in or px
   out: cli.File?,  // save the chart here instead of printing it
 }
   where not planets or has_known_planets(time),
-    "--planets needs a time in the UTC years 1900 to 2050"
+    "--planets needs a time in the UTC years 1900 to 2050",
+    not (title is some(own) and not labels.has_room_for(own)),
+    "--title is too long to fit across the chart, which has room for about 170 letters"
 
 fn has_known_planets(moment: Moment) -> Bool { 1900 <= time.date(moment).year <= 2050 }
 
@@ -36,6 +41,7 @@ Options is cli.Cli {
   longitude as "--lon DEGREES"
   time as "--time TIME"
   faintest as "--faintest MAGNITUDE"
+  title as "--title TEXT"
   size as "--size LENGTH"
   out as "-o --out FILE"
 }
@@ -120,7 +126,8 @@ fn run(options: Options) {
     time: options.time,
   }
 
-  sky_chart = chart.new(observer, list.stars, stick_figures, options.faintest, options.planets)
+  sky_chart =
+    chart.new(observer, list.stars, stick_figures, options.faintest, options.planets, options.title)
   write_chart(svg.render(sky_chart, options.size), out)
 }
 

@@ -228,3 +228,104 @@ test "a planet that's typed in by hand is refused with --planets, even if it has
       .contains(`<circle cx="-1669" cy="2886" r="129.4"><title>Mars: 09h40m00.0s +17d50m00s, `)
   })
 }
+
+const twins = """
+  Pollux 07h45m18.9s +28d01m34s 1.1
+  Castor 07h34m36.0s +31d53m18s 1.6
+  Regulus 10h08m22.3s +11d58m02s 1.4
+  """
+
+const los_angeles = "stars figures --lat 34.12 --lon -118.3 --time 2027-03-14T21:00:00-07:00"
+
+// Each line of the caption, after the place of its baseline.
+fn caption_in(page: Str) -> List<Text> {
+  page.lines().filter_map(line => {
+    (start, rest) = line.cut_text(`" font-size="230" fill="#444444">`)
+    place = start.trim_prefix(`<text x="`).replace(`" y="`, ",")
+    "{place} {(try rest).trim_suffix("</text>")}"
+  })
+}
+
+fn all_but_caption_and_title(page: Str) -> List<Str> {
+  page.lines().filter(line => not line.starts_with("<title>") and not line.contains(`size="230"`))
+}
+
+test "--title begins the caption and the page's own title, and changes nothing else"
+    with scenarios {
+  with_tool(() => {
+    write_file("stars", twins)
+    write_file("figures", "Gemini: Castor, Pollux\n")
+    page = run_command("{los_angeles} --title 'Year 5 star night'").stdout
+    expect page.lines()[1]
+      == "<title>Year 5 star night: The sky from 34.12°N 118.3°W at 2027-03-15 04:00:00 UTC</title>"
+    expect caption_in(page)
+      == ["0,-8678 Year 5 star night", "0,-8358 2027-03-15 04:00:00 UTC", "0,-8038 34.12°N 118.3°W"]
+    expect all_but_caption_and_title(page)
+      == all_but_caption_and_title(run_command(los_angeles).stdout)
+  })
+}
+
+test "a title has its spaces tidied, and otherwise prints as typed" with scenarios {
+  with_tool(() => {
+    write_file("stars", "Acrux 12h26m35.9s -63d05m57s 0.8\nGacrux 12h31m10.0s -57d06m48s 1.6\n")
+    write_file("figures", "Crux: Acrux, Gacrux\n")
+    page = run_command("{sydney} --title '  Café   night #2: Q&A, ages <12 '").stdout
+    escaped = "Café night #2: Q&amp;A, ages &lt;12"
+    expect page.contains("<title>{escaped}: The sky from 33.87°S 151.21°E at ")
+    expect caption_in(page)
+      == ["0,8202 {escaped}", "0,8522 2027-04-15 14:00:00 UTC", "0,8842 33.87°S 151.21°E"]
+  })
+}
+
+test "with --title and --planets, the caption has four lines" with scenarios {
+  with_tool(() => {
+    write_file("stars", twins)
+    write_file("figures", "Gemini: Castor, Pollux\n")
+    plain = "{at_time} 2027-03-14T21:00:00Z --planets --faintest 4"
+    page = run_command("{plain} --title 'Open evening'").stdout
+    expect caption_in(page) == [
+      "0,-8678 Open evening",
+      "0,-8358 2027-03-14 21:00:00 UTC",
+      "0,-8038 51.48°N 0.1°W, to magnitude 4.0",
+      "0,-7718 Night, Moon 41% waxing",
+    ]
+    expect all_but_caption_and_title(page) == all_but_caption_and_title(run_command(plain).stdout)
+  })
+}
+
+test "a saved chart has its title, in a caption that has moved off Capella" with scenarios {
+  with_tool(() => {
+    write_file("stars", "Capella 05h16m41.4s +45d59m53s 0.1\nMenkalinan 05h59m31.7s +44d56m51s 1.9")
+    write_file("figures", "Auriga: Capella, Menkalinan\n")
+    expect run_command("{at_time} 2027-07-15T21:00:00Z --title 'Summer camp' -o chart.svg")
+      == CommandResult {}
+
+    // Capella is at (1194, -8611). One step down puts it beside the title, and above the time.
+    expect caption_in(read_file("chart.svg") else panic("it's saved"))
+      == ["0,-8578 Summer camp", "0,-8258 2027-07-15 21:00:00 UTC", "0,-7938 51.48°N 0.1°W"]
+  })
+}
+
+test "a title that can't be printed whole on one line is refused, and no chart is written"
+    with scenarios {
+  misfit = "must be one line of UTF-8 text that isn't blank, with no tab or other control character"
+  too_long = "is too long to fit across the chart, which has room for about 170 letters"
+  (title, message) = each(
+    ("", misfit),
+    ("   ", misfit),
+    ("Year 5\nstar night", misfit),
+    ("Year 5\t", misfit),
+    ("Year 5 star night ".repeat(11), too_long),
+  )
+  with_tool(() => {
+    expect run_command("{los_angeles} --title '{title}' {each("", "-o chart.svg")}")
+      == refusal(2, "--title {message} (see --help)")
+    expect read_file("chart.svg") is none
+  })
+}
+
+test "--help describes --title" with scenarios {
+  with_tool(() => {
+    expect run_command("--help").stdout.contains("--title TEXT          put this line at the top")
+  })
+}

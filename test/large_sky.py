@@ -18,6 +18,10 @@ LATITUDE, LONGITUDE = -33.87, 151.21
 TIME = datetime(2027, 1, 7, 12, 30, 15, tzinfo=timezone.utc)
 DAYS = (TIME - datetime(2000, 1, 1, 12, tzinfo=timezone.utc)).total_seconds() / 86_400
 
+# Its width was measured in a browser, in Liberation Sans.
+TITLE = "Northern Sydney Astronomical Society's café night #2: Q&A for ages <12, Lane Cove, 11:30 pm"
+TITLE_WIDTH = 9742
+
 # A star that's this close to the horizon may be on either side of it.
 UNSURE_HEIGHT = 1e-5
 
@@ -185,6 +189,19 @@ def check_with_planets(svg, plain):
         assert dist(center, (int(name.get("x")), int(name.get("y")))) < 1000, name.text
 
 
+def check_with_title(svg, plain):
+    """Checks that a long title is whole and inside the rim, though this sky has no clear place."""
+    for group in "stars", "figures":
+        before, after = (each.find(f".//*[@id='{group}']") for each in (plain, svg))
+        assert ElementTree.tostring(before) == ElementTree.tostring(after), group
+    assert svg[0].text == f"{TITLE}: {plain[0].text}"
+    lines = svg.findall(".//*[@font-size='230']")
+    assert [line.text for line in lines][:3] == [TITLE, "2027-01-07 12:30:15 UTC", "33.87°S 151.21°E"]
+    assert len(lines) == 4
+    x, baseline = (abs(int(lines[0].get(each))) for each in "xy")
+    assert hypot(x + TITLE_WIDTH / 2, baseline + 230) < RADIUS
+
+
 def main():
     rng = random.Random(1)
     stars = [random_star(rng, f"HIP {number}") for number in range(STAR_COUNT)]
@@ -204,6 +221,8 @@ def main():
     check_caption(svg)
     with_planets = subprocess.check_output(command + ["--planets"], timeout=60)
     check_with_planets(ElementTree.fromstring(with_planets), svg)
+    with_title = subprocess.check_output(command + ["--planets", "--title", TITLE], timeout=60)
+    check_with_title(ElementTree.fromstring(with_title), svg)
 
 
 main()

@@ -42,5 +42,11 @@ expect_text err "couldn't write the chart"
 expect_exit 2 from_london missing figures
 expect_text err 'no such file or folder'
 
+expect_exit 2 from_london stars figures --title "$(printf 'Caf\351')"
+expect_text err '--title must be one line of UTF-8'
+
+expect_exit 2 from_london stars figures --title "$(printf '%0130000d' 0)"
+expect_text err '--title is too long'
+
 expect_exit 0 "$PROGRAM" --help
 expect_text out usage
