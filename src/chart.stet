@@ -112,6 +112,7 @@ pub fn new(
   // The stars' dots and the lines are the same, with the planets or without.
   claim shows(result, observer, stars, figures, faintest)
   claim shows_bodies(result, has_planets)
+  claim result.title == title
 
   view = Sky.new(observer)
   Chart {

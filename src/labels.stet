@@ -57,6 +57,9 @@ pub fn for_chart(chart: Chart) -> List<Label> {
     usual_caption(chart),
   )
 
+  // That begins with its title, word for word, if it has one.
+  claim has_title_first(result.filter(label => label.style is :title | :caption), chart.title)
+
   // Each body that's drawn is named once, and no other is.
   claim are_names_of(result.filter(label => label.style is :body_name), chart.marks)
 
@@ -76,13 +79,8 @@ pub fn for_chart(chart: Chart) -> List<Label> {
     for path in outline.paths { page.ink_path(path) }
   }
 
-  // The caption chooses before the names, since it can't be left out. If it has no clear place, it
-  // still has to get off a body, or to where the rim won't cut its title.
-  usual = usual_caption(chart)
-  has_title = chart.title is not none
-  caption = place_caption(usual, page)
-    else (if chart.has_planets { place_caption(usual, bare_page) } else { none })
-    else (if has_title { place_titled_caption(usual, empty_page) } else { usual })
+  // The caption chooses before the names, since it can't be left out.
+  caption = caption_for(chart, page, bare_page, empty_page)
   for line in caption { ink_both(line, edit page, edit bare_page) }
 
   body_names = name_bodies(chart.marks, caption, edit page, edit bare_page)
@@ -119,14 +117,38 @@ spec fn are_names_of(names: [Label], drawn: [Mark]) -> Bool {
   }
 }
 
+// The first line is the title, if there is one, and no other line is a title.
+spec fn has_title_first(lines: [Label], title: Title?) -> Bool {
+  lines.size > 0 and every i, line in lines {
+    if i == 0 and title is some(own) {
+      line.style is :title and line.text == own.text()
+    } else {
+      line.style is :caption
+    }
+  }
+}
+
 // The lines keep their words and size, and move by the same amount, if at all.
 spec fn is_moved_whole(lines: [Label], usual: [Label]) -> Bool {
+  opaque
   lines.size == usual.size and every i, line in lines {
     line.text == usual[i].text
       and line.style == usual[i].style
       and line.x - usual[i].x == lines[0].x - usual[0].x
       and line.y - usual[i].y == lines[0].y - usual[0].y
   }
+}
+
+// With no clear place, it still has to get off a body, or to where the rim won't cut its title.
+fn caption_for(chart: Chart, page: Layout, bare_page: Layout, empty_page: Layout) -> List<Label> {
+  claim is_moved_whole(result, usual_caption(chart))
+  claim has_title_first(result, chart.title)
+
+  usual = usual_caption(chart)
+  if place_caption(usual, page) is some(lines) { return lines }
+  if chart.has_planets and place_caption(usual, bare_page) is some(lines) { return lines }
+  if chart.title is none { return usual }
+  place_caption(usual, empty_page) else panic("a title that doesn't fit has been refused")
 }
 
 // Moves the caption's lines together to the nearest clear place, if there is one.
@@ -142,12 +164,6 @@ fn place_caption(usual: [Label], page: Layout) -> List<Label>? {
   })
 
   usual.map(line => Label { ..line, x: line.x + right, y: line.y + below })
-}
-
-fn place_titled_caption(usual: [Label], empty_page: Layout) -> List<Label> {
-  claim is_moved_whole(result, usual)
-
-  place_caption(usual, empty_page) else panic("a title that doesn't fit has been refused")
 }
 
 // Whether every chart has a place for this title inside the rim.
@@ -345,7 +361,7 @@ fn cardinal_points() -> List<Label> {
 fn usual_caption(chart: Chart) -> List<Label> {
   claim result.size
     == (if chart.has_planets { 3 } else { 2 }) + (if chart.title is none { 0 } else { 1 })
-  claim every line in result { line.style is :title | :caption }
+  claim has_title_first(result, chart.title)
 
   var place = site_text(chart.observer)
   if chart.faintest is some(limit) { place.add(", to magnitude {limit}") }

@@ -92,6 +92,7 @@ fn run(options: Options) {
   // A chart is only drawn if neither file has a mistake, and it's the one that was asked for.
   claim before svg.render(drawn, size) {
     size == options.size
+      and drawn.title == options.title
       and chart.shows_bodies(drawn, options.planets)
       and any catalog.parse(_, _) returned list {
         any figures.parse(_, _) returned stick_figures {

@@ -45,11 +45,12 @@ fn layers(chart: Chart) -> Html {
   // The bodies are at the bottom, and the stars and lines on top.
   claim result.text().bytes.starts_with(bodies_markup(chart).text().bytes)
   claim result.text().bytes.ends_with(sky_markup(chart).text().bytes)
+  claim result.text().bytes.contains(labels_markup(labels.for_chart(chart)).text().bytes)
 
   """
     {bodies_markup(chart)}{guides()}
     <g id="labels" font-family="Helvetica, Arial, sans-serif" text-anchor="middle">
-    {labels.for_chart(chart).map(label_markup)}</g>
+    {labels_markup(labels.for_chart(chart))}</g>
     {sky_markup(chart)}
     """
 }
@@ -105,7 +106,18 @@ table ink(style: Style) -> Str {
   :star_name         => "#444444"
 }
 
+fn labels_markup(lettering: [Label]) -> Html {
+  claim result.text().bytes == lettering.flat_map(label => label_markup(label).text().bytes)
+
+  var elements: Html = ""
+  for label in lettering { elements.add(label_markup(label)) }
+  elements
+}
+
 fn label_markup(label: Label) -> Html {
+  // The element has the label's own words, and nothing else.
+  claim result.text().bytes.contains(">".bytes + label.text.bytes.html_escaped() + "</text>".bytes)
+
   // Not every printer knows dominant-baseline, so this centers the capitals by their usual height.
   size = label.style.font_size
   baseline = label.y + size * 36 / 100
