@@ -97,21 +97,41 @@ pub fn for_chart(chart: Chart) -> List<Label> {
     place_first(places_within(outline), edit page, edit names)
   }
 
-  // No other label is in the caption's styles.
-  proof filter_none(cardinals, label => label.style is :title | :caption)
-  proof filter_all(caption, label => label.style is :title | :caption)
-  proof filter_none(body_names, label => label.style is :title | :caption)
-  proof filter_none(names, label => label.style is :title | :caption)
-
-  // Nor is any other in the style of the bodies' names.
-  proof filter_none(cardinals, label => label.style is :body_name)
-  proof filter_none(caption, label => label.style is :body_name)
-  proof filter_all(body_names, label => label.style is :body_name)
-  proof filter_none(names, label => label.style is :body_name)
+  proof styles_tell_apart(cardinals, caption, body_names, names)
   cardinals + caption + body_names + names
 }
 
+proof fn styles_tell_apart(
+  cardinals: [Label],
+  caption: [Label],
+  body_names: [Label],
+  names: [Label],
+) {
+  require every label in cardinals { label.style is :cardinal }
+  require every label in caption { label.style is :title | :caption }
+  require every label in body_names { label.style is :body_name }
+  require every label in names { label.style is :star_name | :figure_name }
+
+  claim (cardinals + caption + body_names + names).filter(label => label.style is :title | :caption)
+    == caption
+  claim (cardinals + caption + body_names + names).filter(label => label.style is :body_name)
+    == body_names
+
+  // No other label is in the caption's styles.
+  filter_none(cardinals, label => label.style is :title | :caption)
+  filter_all(caption, label => label.style is :title | :caption)
+  filter_none(body_names, label => label.style is :title | :caption)
+  filter_none(names, label => label.style is :title | :caption)
+
+  // Nor is any other in the style of the bodies' names.
+  filter_none(cardinals, label => label.style is :body_name)
+  filter_none(caption, label => label.style is :body_name)
+  filter_all(body_names, label => label.style is :body_name)
+  filter_none(names, label => label.style is :body_name)
+}
+
 spec fn are_names_of(names: [Label], drawn: [Mark]) -> Bool {
+  opaque
   names.size == drawn.size and every i, name in names {
     name.style is :body_name and name.text == drawn[i].body.title
   }
