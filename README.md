@@ -15,6 +15,7 @@ the rim. North is at the top and east on the left, as they are when you hold the
 | `--time` | The moment, in UTC or with an offset such as `+02:00`. |
 | `--faintest` | Leaves out stars and planets that are fainter than this magnitude. By default, all are drawn. |
 | `--planets` | Adds the Sun, the Moon and the planets. The time has to be in the UTC years 1900 to 2050. |
+| `--title` | Puts a line of your own at the top of the caption. |
 | `--size` | The chart's width in `mm`, `cm`, `in` or `px`. By default, 180mm. |
 | `-o`, `--out` | Saves the chart to a file. By default, it's printed to standard output. |
 
@@ -27,6 +28,20 @@ Every chart has the same scale and says where and when it's for, so a set can be
 
 The exit code is 1 for a mistake in a file, 2 for a wrong option or a file that can't be read, and 3
 if the chart couldn't be written.
+
+## A title
+
+`--title "Year 5 star night"` adds a first line to the caption, above the time, and begins the name
+that a browser shows on the chart's tab. Spaces at either end are dropped, and a run of spaces becomes
+one. Everything else prints as typed. If it starts with a dash, write `--title="-= Star night =-"`.
+
+A title of up to about 65 letters fits in the caption's usual place, by the N or the S. A longer one
+takes the caption inward, where the chart is wider. If there's no clear place for it there, stars and
+lines are printed across it.
+
+A title is refused, with exit code 2, if it's blank, has a line break, a tab or another control
+character, or is too long to fit across the chart. That's about 170 letters, or fewer in capitals,
+whatever `--size` is.
 
 ## The Sun, Moon and planets
 
@@ -78,6 +93,8 @@ from memory, and haven't been checked against a published catalog.
 - The Sun's and the Moon's discs are about 8 to 16 times their real width, so they often overlap when
   there's no eclipse. One that's near the horizon is cut off at the rim, which may take the Moon's lit
   side. The Moon isn't darkened in its own eclipses.
+- A title's width is reckoned for Latin, Greek and Cyrillic letters in Helvetica or Arial. In a much
+  wider font or script, the rim may cut the ends of a long one.
 - Two kinds of damage to a star list aren't caught. A line that's cut to a whole magnitude, such as
   `1.6` to `1`, is read with that magnitude. A line that runs into the next before its first
   coordinate is recognizable, as in `Vega 18h3Deneb 20h41m25.9s ...`, becomes part of the next star's
@@ -102,14 +119,17 @@ Proved:
   All of the above, about stars and lines, holds either way.
 - A planet's dot is as large as a star's of that magnitude. The Sun's and the Moon's discs are one
   size, and larger than any dot.
-- A chart's lettering has both lines of the caption, or all three with `--planets`, once. If they move,
-  they move together, and keep their words and size. It also has one name for each body on the chart.
+- A chart's lettering has every line of the caption, once: two, and one more for each of `--title` and
+  `--planets`. If they move, they move together, and keep their words and size. It also has one name
+  for each body on the chart.
+- A chart's title, as it was read from the option, is its caption's first line, word for word.
 - The SVG has a circle for each dot, with its center and radius, and a separate stroke for each path,
   through all of its points in order. It has a circle for each body too, with its center and radius,
-  and those come before the lettering, the lines and the stars.
-- The command draws that chart for the site, time, faintest magnitude and `--planets` that it was
-  given, from the stars and figures that it read. If it finds a mistake in either file, it writes no
-  chart.
+  and those come before the lettering, the lines and the stars. It has the words of each piece of
+  lettering, with `&`, `<` and the like escaped.
+- The command draws that chart for the site, time, faintest magnitude, title and `--planets` that it
+  was given, from the stars and figures that it read. If it finds a mistake in either file, it writes
+  no chart.
 - Each star that's read from a line is kept. With `--planets`, no list is accepted that has a star
   with a body's name.
 - A right ascension is read as tenths of a second. Any that's accepted prints back as the same text,
@@ -120,7 +140,7 @@ Only tested:
 - A star's direction, and so whether it's up, and the projection. They're compared with Meeus's worked
   examples, and with other formulas on 120,000 stars.
 - A body's direction, a planet's magnitude, the Moon's phase, that its lit side faces the Sun, and the
-  caption's third line. They're compared with Meeus's examples and with known transits and eclipses,
+  caption's line about them. They're compared with Meeus's examples, known transits and eclipses,
   and with another theory in the SVG of 600 charts from 1900 to 2050. The formulas and those examples
   were written from memory. The only outside check is the owner's four charts.
 - The bodies' inks, rings and titles, and that the Moon is drawn over the Sun.
@@ -130,16 +150,20 @@ Only tested:
 - Splitting the files into lines and fields, finding their mistakes and the line of each, and joining
   stars into figures by their names, capitals included. Both readers are compared with simple models,
   on generated files.
-- The caption's words, that it's inside the rim, that it takes the nearest clear place of those that
-  are tried, and that the lettering is written into the SVG. That the samples always leave it a clear
-  place is tested at generated sites and times.
+- The caption's other words, that it's inside the rim, that it takes the nearest clear place of those
+  that are tried, and the lettering's place, size and ink in the SVG. That the samples leave it a clear
+  place, with no title or a short one, is tested at generated sites and times.
+- Tidying a title's spaces, which titles are refused, that a long one is inside the rim, and the name
+  on the browser's tab.
 - The placing of names, and that they have room for Arial's Latin, Greek and Cyrillic letters.
-- That the caption and the names keep clear of the bodies, and that a body's name is inside the rim,
-  and beside it or joined to it by a pointer, however crowded the chart is.
+- That the caption and the names keep clear of the bodies, unless a very long title has no other
+  place, and that a body's name is inside the rim, and beside it or joined to it by a pointer, however
+  crowded the chart is.
 - Reading the options, the limit on the years, and the exit codes.
 - The steps after the SVG is put together: replacing the characters that XML forbids, and printing the
   text or saving it all or nothing.
 
 Checked at run time: that a sine or a tangent is in range when it's turned into a coordinate, that a
 direction is up when it's projected, that a heading has a length of 1, that a segment's stars aren't
-opposite, that a body's direction and magnitude are finite, and that a place was found for its name.
+opposite, that a body's direction and magnitude are finite, and that a place was found for its name
+and for a title.
