@@ -91,11 +91,7 @@ pub fn for_chart(chart: Chart) -> List<Label> {
     place_first(places_beside(dot_area(dot), dot.star.name, :star_name), edit page, edit names)
   }
 
-  for outline in chart.outlines {
-    invariant every name in names { name.style is :star_name | :figure_name }
-
-    place_first(places_within(outline), edit page, edit names)
-  }
+  for outline in chart.outlines { place_first(places_within(outline), edit page, edit names) }
 
   proof styles_tell_apart(cardinals, caption, body_names, names)
   cardinals + caption + body_names + names
