@@ -104,32 +104,33 @@ from memory, and haven't been checked against a published catalog.
 
 The proofs cover the runs that don't crash. They take a star's or a body's direction in the sky, a
 planet's magnitude, and the projection of a direction onto the chart, as given: those are only tested.
+Nor do they say where on the chart the caption or a name is printed. A "body" is the Sun, the Moon or
+a planet.
 
 Proved:
 - No star's or body's center and no point of a constellation line is outside the horizon circle.
 - The chart has one dot for each star that's up and bright enough, and no others. Each is centered on
   its own star's place.
-- The chart has one path for each segment that has a star up, under its figure's name, and no others.
-- Each end of a path is on its star if that's up. Otherwise it's on the rim, to within a
-  ten-thousandth of the radius, where the segment meets the horizon, to within two ten-thousandths in
-  each coordinate.
+- Where a figure joins two stars, the chart has one line if either is up, and none if both have set.
+  It belongs to that figure, and there are no other constellation lines.
+- Each end of a line is on its star, if that's up. Otherwise it's on the rim, where the line meets the
+  horizon, to within 0.03% of the chart's radius.
 - A fainter star never has a larger dot. From magnitude -5 to 8, it has a smaller one.
 - With `--planets`, the chart has each body that's up and bright enough, once and at its own place,
   and no other. `--faintest` never leaves out the Sun or the Moon. Without `--planets`, it has none.
   All of the above, about stars and lines, holds either way.
 - A planet's dot is as large as a star's of that magnitude. The Sun's and the Moon's discs are one
   size, and larger than any dot.
-- A chart's lettering has every line of the caption, once: two, and one more for each of `--title` and
-  `--planets`. If they move, they move together, and keep their words and size. It also has one name
-  for each body on the chart.
-- A chart's title, as it was read from the option, is its caption's first line, word for word.
-- The SVG has a circle for each dot, with its center and radius, and a separate stroke for each path,
-  through all of its points in order. It has a circle for each body too, with its center and radius,
-  and those come before the lettering, the lines and the stars. It has the words of each piece of
-  lettering, with `&`, `<` and the like escaped.
-- The command draws that chart for the site, time, faintest magnitude, title and `--planets` that it
-  was given, from the stars and figures that it read. If it finds a mistake in either file, it writes
-  no chart.
+- Every chart has its whole caption, once: two lines, and one more for each of `--title` and
+  `--planets`. If they move, they move together, and keep their words and size.
+- A title is in the caption word for word, once its spaces have been tidied.
+- Each body on the chart is named once.
+- The SVG has every dot, line and body of the chart, each at its place, and the dots and bodies at
+  their sizes. The bodies are under the lettering, the lines and the stars. It has the words of the
+  caption and of every name, with `&`, `<` and the like escaped.
+- Any chart that the command writes is for the site, time, faintest magnitude, title and `--planets`
+  that it was given, and from the stars and figures that it read. If it finds a mistake in either
+  file, it writes no chart.
 - Each star that's read from a line is kept. With `--planets`, no list is accepted that has a star
   with a body's name.
 - A right ascension is read as tenths of a second. Any that's accepted prints back as the same text,
@@ -143,19 +144,21 @@ Only tested:
   caption's line about them. They're compared with Meeus's examples, known transits and eclipses,
   and with another theory in the SVG of 600 charts from 1900 to 2050. The formulas and those examples
   were written from memory. The only outside check is the owner's four charts.
-- The bodies' inks, rings and titles, and that the Moon is drawn over the Sun.
-- That a path follows its great circle between its ends. That's checked in the SVG of 2,000 figures.
+- The bodies' inks and rings, what pointing at one shows, and that the Moon is drawn over the Sun.
+- That a line follows its great circle between its ends. That's checked in the SVG of 2,000 figures.
 - The rest of the SVG: that it has no other dots or lines, that the whole disc is in view, and that
   the width of dots, lines and letters is clipped to the horizon.
-- Splitting the files into lines and fields, finding their mistakes and the line of each, and joining
-  stars into figures by their names, capitals included. Both readers are compared with simple models,
-  on generated files.
-- The caption's other words, that it's inside the rim, that it takes the nearest clear place of those
-  that are tried, and the lettering's place, size and ink in the SVG. That the samples leave it a clear
-  place, with no title or a short one, is tested at generated sites and times.
-- Tidying a title's spaces, which titles are refused, that a long one is inside the rim, and the name
-  on the browser's tab.
-- The placing of names, and that they have room for Arial's Latin, Greek and Cyrillic letters.
+- Accepting good files, finding a bad one's mistake and its line, splitting a line into fields,
+  reading a magnitude, and joining stars into figures by their names, capitals included. Both readers
+  are compared with simple models, on generated files.
+- That the caption gives the right time and site, is inside the rim, and takes the nearest clear place
+  of those that are tried. That the samples leave it a clear place, with no title or a short one, is
+  tested at generated sites and times.
+- That a title is printed above the time and inside the rim, how its spaces are tidied, which titles
+  are refused, and the name on the browser's tab.
+- The lettering's place, size and ink in the SVG.
+- The placing of names, and that they have room for Arial's Latin, Greek and Cyrillic letters. A name
+  can end up nearer to another star or body than to its own: see REVIEWS.md.
 - That the caption and the names keep clear of the bodies, unless a very long title has no other
   place, and that a body's name is inside the rim, and beside it or joined to it by a pointer, however
   crowded the chart is.
@@ -163,7 +166,6 @@ Only tested:
 - The steps after the SVG is put together: replacing the characters that XML forbids, and printing the
   text or saving it all or nothing.
 
-Checked at run time: that a sine or a tangent is in range when it's turned into a coordinate, that a
-direction is up when it's projected, that a heading has a length of 1, that a segment's stars aren't
-opposite, that a body's direction and magnitude are finite, and that a place was found for its name
-and for a title.
+Checked on every run: that the numbers behind each place and each planet's magnitude are in range,
+that a line's stars aren't opposite, and that a place was found for a title and for each body's name.
+If one of those checks fails, the program crashes and writes no chart.
