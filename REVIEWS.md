@@ -65,3 +65,95 @@ README.md or NOTES.md names each of these gaps, so they aren't counted as bugs.
   that coincide or are nearly opposite.
 - Pipes, links, `--out` naming an input in four ways, a full disk, and a save that fails partway.
 - 2.5 million stars, 300,000 stars bright enough to be named, and 100,000 figures: 3 s at most.
+
+## 2027-01-07, a second review, at 20ac28e
+
+Two more bugs, both in the lettering. No panic, lost data, or misplaced line or Moon was found.
+The code is the same as in the review above, so that review's bug is still there.
+
+### Bug: a constellation's name can be printed on another constellation
+
+The review above covers the names of stars and bodies. This is about the figures' names. All of these
+exit with 0, and were looked at in Chromium.
+
+1. Add Serpens, the one constellation that's in two parts, to the samples. To the star list:
+
+       Beta Ser     15h46m11.3s  +15d25m19s  3.7
+       Gamma Ser    15h56m27.2s  +15d39m42s  3.9
+       Kappa Ser    15h48m44.4s  +18d08m30s  4.1
+       Delta Ser    15h34m48.1s  +10d32m20s  3.8
+       Epsilon Ser  15h50m49.0s  +04d28m40s  3.7
+       Mu Ser       15h49m37.2s  -03d25m49s  3.5
+       Xi Ser       17h37m35.2s  -15d23m55s  3.5
+       Eta Ser      18h21m18.6s  -02d53m56s  3.3
+       Alya         18h56m13.2s  +04d12m13s  4.6
+
+   And to the figures:
+
+       Serpens: Beta Ser, Gamma Ser, Kappa Ser, Beta Ser, Delta Ser, Unukalhai, Epsilon Ser, Mu Ser
+       Serpens: Xi Ser, Eta Ser, Alya
+
+   With `--lat 34.12 --lon -118.3 --time 2027-07-15T05:00:00Z`, `Serpens` is printed at (-746, 2649).
+   That's inside Ophiuchus's outline, right above `Ophiuchus` at (-643, 3165). So Ophiuchus has two
+   names, and neither part of Serpens has one, though there's clear room beside both. At that site and
+   hour, the name is inside Ophiuchus on 153 of the 244 nights of 2027 on which it's printed.
+2. The samples alone, with `--lat 51.48 --lon -0.1 --time 2027-06-10T21:00:00Z`. `Taurus` is at
+   (6481, -6649), against the side of Auriga, and reads as that line's name. All that's up of Taurus is
+   a stub at (6471, -7493), which is hidden under Elnath's dot.
+3. The samples alone, with `--lat 51.48 --lon -0.1 --time 2027-02-14T21:00:00Z`. `Corona Borealis` is
+   at (-5380, -7102), on top of Boötes, and about four times as far from its own lines.
+
+The right answer is a name that a reader takes for its own figure's, or none: NOTES.md says that a
+figure is named where there's room, and that otherwise its name is left out. A visitor who learns the
+sky from the first chart learns the wrong constellation.
+
+With the samples alone, 196 of 1,095 evening charts (each night of 2027 in London, Sydney and Los
+Angeles) have a figure's name that's nearer to another figure's lines than to its own. Many of those
+are close calls that can still be read.
+
+### Bug: a Hebrew or Arabic title with a Latin word in it is printed out of order
+
+With the samples and `--lat 32.08 --lon 34.78 --time 2027-07-15T19:00:00Z`, give either title:
+
+    ערב כוכבים של NASA בתל אביב!
+    ليلة النجوم مع نادي STEM في دبي
+
+They mean "NASA's star night in Tel Aviv!" and "Star night with the STEM club in Dubai". Each should
+read from the right in the order that it was typed, since README.md says that a title "prints as
+typed", and rule 12 says "word for word".
+
+The program exits with 0, and the SVG has the right characters. But in Chromium, the words before the
+Latin one and those after it have changed sides. From the right, the first title's six words come in
+the order 5, 6, 4, 1, 2, 3, and the `!` is at the start. The second's seven come as 6, 7, 5, 1, 2, 3, 4.
+A title of Hebrew words alone is in order. Typing a right-to-left mark (U+200F) at each end doesn't help.
+
+### For the owner to decide
+
+README.md or NOTES.md names the first three gaps, so they aren't counted as bugs.
+
+- **A pointer may cross another planet, and then seems to point at it.** With the samples and
+  `--lat 51.48 --lon -0.1 --time 2027-08-20T19:00:00Z --planets`, Mercury's pointer runs through Venus
+  and ends on Jupiter's dot, while `Jupiter` is right under Mercury. The two read as swapped. Of the
+  2,920 London charts of the review above, 20 have a pointer that enters another planet's ring.
+- **Faint stars are printed on the caption, even with no title.** Only dots of magnitude 4.5 or brighter
+  are avoided. With 9,000 more random stars, down to 6.5, there's a dot on the time or the site on 363
+  of 365 London nights, where it can pass for a decimal point.
+- **The Sun's large disc shows eclipses and transits that aren't happening.** At noon in London in 2027,
+  a planet's center is on the Sun's disc on 76 days, and the Moon's disc overlaps it on 7.
+- **A damaged figures file can lose lines with no warning,** despite rule 6. That happens if it's cut
+  off right after a star's name, or if a line that ends in a comment runs into the next. What's left
+  is a valid file, and README.md only gives such gaps for the star list.
+
+### What was tried
+
+- 4,000 random sites and times from 1900 to 2050, against separate formulas. Every line was there, with
+  its ends within 2 units, including 30,388 that were cut at the horizon. The Moon's lit side was
+  within 0.2° of the Sun's bearing, where the two weren't nearly together or opposite. The word for the
+  twilight was right, and `--planets` changed no dot or line.
+- About 60 spellings of times, angles, magnitudes and sizes. Each was read rightly or refused. Options
+  that were repeated, out of order or missing a value, and titles that look like options or files.
+- Stars and figures named with markup, controls, colons, commas, superscripts and catalog numbers.
+  Every SVG was well formed. CSV, odd line ends, repeated strokes, and a star joined to itself.
+- 40 runs saving to one file at once, which left one whole chart. Long and non-UTF-8 file names, a
+  folder as `--out`, and keeping a file's permissions. The default size printed on one page.
+- One figure of 600,000 lines (2 s), and names of 5 million letters (8 s).
