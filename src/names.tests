@@ -1,0 +1,156 @@
+// What a reader takes each name for. These tests measure the printed letters by Arial's own sizes,
+// and share no measuring with the code that places them.
+import ./arial
+import ./catalog
+import ./chart { Chart }
+import ./disc { Point }
+import ./figures
+import ./helpers { london, utc }
+import ./labels { Label }
+import ./sky { Observer }
+
+data Letters { left: F64, right: F64, top: F64, bottom: F64 }
+
+fn arial_width(letter: Char) -> Int {
+  arial.widths.first_where(((_, letters)) => letters.chars.has(letter))?.0
+    else panic("{letter} was measured")
+}
+
+// A capital is 72 hundredths of the font's size tall, and a tail goes 21 below the baseline.
+fn letters_of(name: Label) -> Letters {
+  hundredth = F64(name.style.font_size) / 100.0
+  half_width = F64(name.text.char_list().sum(arial_width)) * hundredth / 2.0
+  baseline = F64(name.y + name.style.font_size * 36 / 100)
+  has_tail = name.text.chars.any(letter => letter is 'g' | 'j' | 'p' | 'q' | 'y')
+  Letters {
+    left: F64(name.x) - half_width,
+    right: F64(name.x) + half_width,
+    top: baseline - 72.0 * hundredth,
+    bottom: baseline + if has_tail { 21.0 * hundredth } else { 0.0 },
+  }
+}
+
+fn Letters.distance_to(self, x: F64, y: F64) -> F64 {
+  (x - x.clamp(@left, @right)).hypot(y - y.clamp(@top, @bottom))
+}
+
+// Places in the SVG are whole numbers, so distances that differ by less than this are the same.
+const rounding = 1.0
+
+// A star's dot, a planet's ring, or the Sun's or the Moon's disc.
+data Round { name: Text, center: Point, radius: F64 }
+
+fn bodies_on(drawn: Chart) -> List<Round> {
+  drawn.marks.map(mark => Round {
+    name: mark.body.title,
+    center: mark.center,
+    radius: F64(mark.reach()),
+  })
+}
+
+fn bright_stars_on(drawn: Chart) -> List<Round> {
+  drawn.dots.filter(dot => dot.star.magnitude <= 4.5).map(dot => Round {
+    name: dot.star.name,
+    center: dot.center,
+    radius: F64(dot.radius.units) / 10.0,
+  })
+}
+
+fn Round.gap_to(self, letters: Letters) -> F64 {
+  letters.distance_to(F64(@center.x), F64(@center.y)) - @radius
+}
+
+// Each name with no pointer that's nearer to another body or bright star than to its own.
+fn misread_dots(drawn: Chart) -> List<Text> {
+  rounds = bodies_on(drawn) + bright_stars_on(drawn)
+  labels.for_chart(drawn).filter_map(name => {
+    if name.style is not :star_name | :body_name or name.pointer is not none { return none }
+    letters = letters_of(name)
+    own = rounds.first_where(round => round.name == name.text) else panic("it's drawn")
+    other = try rounds.first_where(round => round.gap_to(letters) < own.gap_to(letters) - rounding)
+    "{name.text} is by {other.name}"
+  })
+}
+
+fn has_names(drawn: Chart, names: [Str]) -> Bool {
+  printed = labels.for_chart(drawn)
+  names.all(name => printed.count(label => label.text == name) == 1)
+}
+
+fn chart_of(
+  observer: Observer,
+  star_list: Str,
+  figure_list: Str,
+  has_planets: Bool = false,
+) -> Chart {
+  list = catalog.parse(star_list)
+  chart.new(observer, list.stars, figures.parse(figure_list, list), none, has_planets)
+}
+
+const leo_stars = """
+  Epsilon Leo 09h45m51.1s +23d46m27s 3.0
+  Rasalas     09h52m45.8s +26d00m25s 3.9
+  Adhafera    10h16m41.4s +23d25m02s 3.4
+  Algieba     10h19m58.4s +19d50m29s 2.0
+  Eta Leo     10h07m20.0s +16d45m46s 3.5
+  Regulus     10h08m22.3s +11d58m02s 1.4
+  Chertan     11h14m14.4s +15d25m46s 3.3
+  Denebola    11h49m03.6s +14d34m19s 2.1
+  Zosma       11h14m06.5s +20d31m25s 2.6
+  """
+
+const leo = "Leo: Epsilon Leo, Rasalas, Adhafera, Algieba, Eta Leo, Regulus, Chertan, Denebola, "
+  + "Zosma, Algieba"
+
+const taurus_stars = """
+  Tianguan   05h37m38.7s +21d08m33s 3.0
+  Aldebaran  04h35m55.2s +16d30m33s 0.9
+  Gamma Tau  04h19m47.6s +15d37m40s 3.7
+  Ain        04h28m37.0s +19d10m50s 3.5
+  Elnath     05h26m17.5s +28d36m27s 1.7
+  Lambda Tau 04h00m40.8s +12d29m25s 3.4
+  """
+
+const taurus = "Taurus: Tianguan, Aldebaran, Gamma Tau, Ain, Elnath\nTaurus: Gamma Tau, Lambda Tau"
+
+test "Mars isn't named above Jupiter" {
+  drawn = chart_of(london("2027-03-29T22:00:00Z"), leo_stars, leo, has_planets: true)
+  expect misread_dots(drawn) == []
+  expect has_names(drawn, ["Mars", "Jupiter", "Regulus", "Leo"])
+}
+
+test "the names of Venus and Uranus aren't swapped" {
+  drawn = chart_of(london("2028-04-12T22:00:00Z"), taurus_stars, taurus, has_planets: true)
+  expect misread_dots(drawn) == []
+  expect has_names(drawn, ["Venus", "Uranus", "Taurus"])
+}
+
+test "Hadar and Rigil Kentaurus are each named by their own dot" {
+  star_list = """
+    Rigil Kentaurus 14h39m36.5s -60d50m02s -0.3
+    Hadar           14h03m49.4s -60d22m23s  0.6
+    Epsilon Cen     13h39m53.3s -53d27m59s  2.3
+    Gamma Cen       12h41m31.0s -48d57m36s  2.2
+    Zeta Cen        13h55m32.4s -47d17m18s  2.6
+    Menkent         14h06m40.9s -36d22m12s  2.1
+    Eta Cen         14h35m30.4s -42d09m28s  2.3
+    Acrux           12h26m35.9s -63d05m57s  0.8
+    Gacrux          12h31m10.0s -57d06m48s  1.6
+    Mimosa          12h47m43.3s -59d41m20s  1.3
+    Imai            12h15m08.7s -58d44m56s  2.8
+    Atria           16h48m39.9s -69d01m40s  1.9
+    Beta TrA        15h55m08.6s -63d25m51s  2.8
+    Gamma TrA       15h18m54.6s -68d40m46s  2.9
+    """
+  figure_list = """
+    Centaurus: Rigil Kentaurus, Hadar, Epsilon Cen, Gamma Cen, Zeta Cen, Menkent
+    Centaurus: Epsilon Cen, Zeta Cen, Eta Cen
+    Crux: Acrux, Gacrux
+    Crux: Mimosa, Imai
+    Triangulum Australe: Atria, Beta TrA, Gamma TrA, Atria
+    """
+  sydney = Observer { latitude: -33.87, longitude: 151.21, time: utc("2027-01-18T21:00:00Z") }
+  drawn = chart_of(sydney, star_list, figure_list)
+  expect misread_dots(drawn) == []
+  expect has_names(drawn, ["Hadar", "Rigil Kentaurus", "Acrux", "Mimosa"])
+}
