@@ -1,12 +1,15 @@
 // What a reader takes each name for. These tests measure the printed letters by Arial's own sizes,
 // and share no measuring with the code that places them.
 import ./arial
-import ./catalog
-import ./chart { Chart }
+import ./bodies { Body }
+import ./catalog { Star }
+import ./chart { Chart, Dot }
 import ./disc { Point }
 import ./figures
-import ./helpers { london, utc }
+import ./helpers { PlanetSecond, london, utc }
 import ./labels { Label }
+import ./magnitudes { Magnitude }
+import ./marks { Mark }
 import ./sky { Observer }
 
 data Letters { left: F64, right: F64, top: F64, bottom: F64 }
@@ -153,4 +156,64 @@ test "Hadar and Rigil Kentaurus are each named by their own dot" {
   drawn = chart_of(sydney, star_list, figure_list)
   expect misread_dots(drawn) == []
   expect has_names(drawn, ["Hadar", "Rigil Kentaurus", "Acrux", "Mimosa"])
+}
+
+const sample_stars: Str = embed "../samples/stars.txt"
+const sample_figures: Str = embed "../samples/figures.txt"
+
+fn sample_chart(latitude: sky.Latitude, longitude: sky.Longitude, second: PlanetSecond) -> Chart {
+  observer = Observer { latitude, longitude, time: Moment.from_seconds(second) }
+  chart_of(observer, sample_stars, sample_figures, has_planets: true)
+}
+
+test "with the samples, each star and body is the nearest to its name, at any site and time" (
+  latitude: sky.Latitude,
+  longitude: sky.Longitude,
+  second: PlanetSecond,
+) {
+  expect misread_dots(sample_chart(latitude, longitude, second)) == []
+}
+
+// One of the places in a patch that's 1,600 across, which is the width of two or three names.
+type Offset = Int where -40 <= it <= 40
+data Spot { across: Offset, down: Offset }
+
+fn Spot.point(self) -> Point {
+  x = F64(3000 + 20 * @across)
+  y = F64(20 * @down)
+  disc.polar(x.hypot(y).to_int() else panic("it's finite"), (-x).atan2(-y).to_degrees())
+}
+
+type Tenths = Int where -50 <= it <= 50
+
+const star_names = ["Ain", "Rigil Kentaurus", "Vega", "WEZEN", "Вега", "illi", "Gomeisa", "Algol"]
+
+// A chart with nothing but these stars and bodies, as many of them as there are names for.
+fn huddle(star_spots: [(Spot, Tenths)], body_spots: [(Spot, Tenths)]) -> Chart {
+  var drawn = chart_of(helpers.march_evening(), "", "", has_planets: true)
+  direction = drawn.marks[0].direction
+  for i, (spot, tenths) in star_spots.first_items(star_names.size) {
+    magnitude = Magnitude.units(tenths)
+    star = Star { name: star_names[i], right_ascension: 0, declination: 0, magnitude }
+    radius = magnitudes.dot_radius(magnitude)
+    drawn.dots.push(Dot { star, direction, center: spot.point(), radius })
+  }
+
+  drawn.marks.clear()
+  for i, (spot, tenths) in body_spots.first_items(Body.all.size) {
+    body = Body.all[Body.all.size - 1 - i]
+    magnitude: Magnitude? = if body is :sun | :moon { none } else { Magnitude.units(tenths) }
+    radius = magnitude.map(magnitudes.dot_radius) else marks.disc_radius
+    drawn.marks.push(Mark { body, direction, magnitude, center: spot.point(), radius })
+  }
+
+  drawn.marks.sort_by(mark => -mark.radius)
+  drawn
+}
+
+test "in any huddle of stars and bodies, each is the nearest to its name" (
+  star_spots: List<(Spot, Tenths)>,
+  body_spots: List<(Spot, Tenths)>,
+) {
+  expect misread_dots(huddle(star_spots, body_spots)) == []
 }
