@@ -24,6 +24,8 @@
 11. Adding `--planets` never moves, hides or removes a star or a line.
 12. A chart that's given a title shows it once, word for word.
 13. A chart without `--title` is exactly what it would be if there were no such option.
+14. Without a pointer, a star's or a body's name is never nearer to another body, or to another star
+    of magnitude 4.5 or brighter, than to its own.
 
 ## Other rules
 - The projection is stereographic. Dashed rings mark altitudes of 30° and 60°, a cross the zenith,
@@ -47,6 +49,11 @@
 - Figures, and stars of magnitude 1.5 or brighter, are named where there's room. A name keeps clear
   of the rim, other lettering, lines, and dots of magnitude 4.5 or brighter, or else is left out.
   Its room is that of Latin, Greek or Cyrillic letters in Helvetica or Arial, and a guess for others.
+- Nearness is measured from the box around a name's letters to the edge of a dot, ring or disc that's
+  drawn. A tie is allowed. Where a letter's size is only a guess, the rule holds for any likely size.
+- A star's or a body's name first tries its dot's four sides and corners, with room for a wider font.
+  Then it tries 64 places around the dot, with only the room that Arial needs. The brighter star
+  chooses first. A star whose dot is wholly inside another dot, ring or disc isn't named.
 - The caption's usual place is by the N on a chart for the equator or north of it, and otherwise by
   the S. If that isn't clear, as a name's has to be, its lines move together to the nearest clear
   place, on a grid of hundredths of the radius. If there's none, it stays in its usual place,
@@ -73,8 +80,8 @@
   takes the nearest one that's clear of the bodies and the cardinal letters. Only one with a very long
   title can lack even that.
 - Bodies are named after the caption is placed, in the order that they're drawn, and before stars and
-  figures. With no room beside its body, a name takes the nearest clear place on the caption's grid,
-  with a thin pointer. A place whose pointer would cross the caption or a name is a last resort, and
+  figures. If no place beside its body will do, a name takes the nearest clear place on the caption's
+  grid, with a thin pointer. A place whose pointer would cross the caption or a name is a last resort, and
   later names keep clear of the pointer. It may cross a star, a line, a body or a cardinal letter.
 - A body's name with no clear place anywhere is printed near the body, among the stars and lines, but
   clear of the rim, the bodies and other lettering.

@@ -6,6 +6,7 @@ import ./disc { Point }
 import ./layout { Area, Layout, Line }
 import ./magnitudes { Magnitude }
 import ./marks { Mark }
+import ./nearness { Shape, Shapes }
 import ./sky { Observer }
 import ./titles { Title }
 
@@ -19,7 +20,15 @@ pub table Style | font_size: Int {
 }
 
 // x and y are the middle of the text. A name that isn't beside its body has a pointer to it.
-pub data Label { text: Text, style: Style, x: Int, y: Int, pointer: Line? = none }
+// A snug one has only the room that Arial needs, with none to spare for a wider font.
+pub data Label {
+  text: Text,
+  style: Style,
+  x: Int,
+  y: Int,
+  pointer: Line? = none,
+  is_snug: Bool = false,
+}
 
 table Cardinal | letter: Str | azimuth: F64 {
   north        | "N"         | 0.0
@@ -67,12 +76,20 @@ pub fn for_chart(chart: Chart) -> List<Label> {
   var page = Layout.new(), names = List<Label>()
   for label in cardinals { page.ink(label.area()) }
   empty_page = copy page
-  for mark in chart.marks { page.ink(mark_area(mark)) }
+
+  // A star's or a body's name could be taken for any of these.
+  var rounds = Shapes.new()
+  for mark in chart.marks {
+    page.ink(mark_shape(mark).area())
+    rounds.add(mark_shape(mark))
+  }
 
   // Lettering that can't be left out falls back on this page, which has no stars or lines.
   var bare_page = copy page
   for dot in chart.dots {
-    if dot.star.magnitude <= faintest_avoided { page.ink(dot_area(dot)) }
+    if dot.star.magnitude > faintest_avoided { continue }
+    page.ink(dot_shape(dot).area())
+    rounds.add(dot_shape(dot))
   }
 
   for outline in chart.outlines {
@@ -83,12 +100,16 @@ pub fn for_chart(chart: Chart) -> List<Label> {
   caption = caption_for(chart, page, bare_page, empty_page)
   for line in caption { ink_both(line, edit page, edit bare_page) }
 
-  body_names = name_bodies(chart.marks, caption, edit page, edit bare_page)
+  body_names = name_bodies(chart.marks, rounds, caption, edit page, edit bare_page)
 
   // Stars choose next, from the brightest, since a figure's name has more places to go.
   named = chart.dots.filter(dot => dot.star.magnitude <= faintest_named)
   for dot in named.sorted_by(dot => dot.star.magnitude) {
-    place_first(places_beside(dot_area(dot), dot.star.name, :star_name), edit page, edit names)
+    name = Label { text: dot.star.name, style: :star_name, x: 0, y: 0 }
+    if place_beside(name, dot_shape(dot), rounds, page) is some(placed) {
+      page.ink(placed.area())
+      names.push(placed)
+    }
   }
 
   for outline in chart.outlines { place_first(places_within(outline), edit page, edit names) }
@@ -208,6 +229,7 @@ fn ink_both(label: Label, edit page: Layout, edit bare_page: Layout) {
 
 fn name_bodies(
   drawn: [Mark],
+  rounds: Shapes,
   caption: [Label],
   edit page: Layout,
   edit bare_page: Layout,
@@ -216,8 +238,8 @@ fn name_bodies(
 
   var names = List<Label>(), lettering = caption.map(line => line.area())
   for mark in drawn {
-    name = place_body_name(mark, page, lettering)
-      else place_body_name(mark, bare_page, lettering)
+    name = place_body_name(mark, rounds, page, lettering)
+      else place_body_name(mark, rounds, bare_page, lettering)
       else panic("nine bodies and their lettering can't fill the disc")
     ink_both(name, edit page, edit bare_page)
     lettering.push(name.area())
@@ -227,21 +249,21 @@ fn name_bodies(
   names
 }
 
-// Beside the body if there's room, and otherwise in the nearest clear place, if there is one. A
-// place whose pointer would strike through other lettering is a last resort.
-fn place_body_name(mark: Mark, page: Layout, lettering: [Area]) -> Label? {
+// Beside the body if a place there will do, and otherwise in the nearest clear place, if there is
+// one. A place whose pointer would strike through other lettering is a last resort.
+fn place_body_name(mark: Mark, rounds: Shapes, page: Layout, lettering: [Area]) -> Label? {
   claim if result is some(name) { name.style is :body_name and name.text == mark.body.title }
 
-  beside = places_beside(mark_area(mark), mark.body.title, :body_name)
-  if beside.first_where(choice => page.is_clear(choice.area())) is some(name) { return name }
+  name = Label { text: mark.body.title, style: :body_name, x: 0, y: 0 }
+  if place_beside(name, mark_shape(mark), rounds, page) is some(placed) { return placed }
 
-  area = beside[0].area()
+  area = name.area()
   clear =
     grid_from(mark.center).map(((x, y)) => Area { ..area, x, y }).filter(at => page.is_clear(at))
   nearest = try clear.first()
   place = clear.first_where(at => not lettering.any(other => pointer_to(mark, at).crosses(other)))
     else nearest
-  Label { ..beside[0], x: place.x, y: place.y, pointer: pointer_to(mark, place) }
+  Label { ..name, x: place.x, y: place.y, pointer: pointer_to(mark, place) }
 }
 
 // Places all over the disc, from the nearest to this point.
@@ -264,7 +286,27 @@ fn pointer_to(mark: Mark, name: Area) -> Line {
   Line { x1, y1, x2: x + (x1 - x) * short_by / distance, y2: y + (y1 - y) * short_by / distance }
 }
 
-// A star's or a figure's name with no clear place is left out.
+// If none of the usual places will do, the name makes do with less room, anywhere around its dot.
+fn place_beside(name: Label, own: Shape, others: Shapes, page: Layout) -> Label? {
+  claim if result is some(placed) { placed.style == name.style and placed.text == name.text }
+
+  snug = Label { ..name, is_snug: true }
+  first_place(name, places_beside(own.area(), name.area(), usual_sides), own, others, page)
+    else first_place(snug, places_beside(own.area(), snug.area(), all_sides), own, others, page)
+}
+
+// Moves a name to the first of these places that's clear, and where nothing is nearer than its own.
+fn first_place(name: Label, places: [Area], own: Shape, others: Shapes, page: Layout) -> Label? {
+  claim if result is some(placed) { placed.style == name.style and placed.text == name.text }
+
+  place = try places.first_where(at => {
+    page.is_clear(at) and not name.letter_boxes(at).any(letters => others.has_nearer(letters, own))
+  })
+
+  Label { ..name, x: place.x, y: place.y }
+}
+
+// A figure's name with no clear place is left out.
 fn place_first(choices: [Label], edit page: Layout, edit placed: List<Label>) {
   claim every label in placed { (old placed).has(label) or choices.has(label) }
 
@@ -306,40 +348,105 @@ const arial_widths: List<(Int, Text)> = [
   (84, "mM"),
 ]
 
-fn close_width(letter: Char) -> Int {
+fn arial_width(letter: Char) -> Int? {
   arial_widths.first_where(((_, letters)) => letters.chars.has(letter))?.0
-    else text_width("{letter}")
 }
+
+fn close_width(letter: Char) -> Int { arial_width(letter) else text_width("{letter}") }
 
 fn Label.area(self) -> Area {
   var width = text_width(@text) * @style.font_size / 100
-  if @style is :title {
-    width = min(width, @text.char_list().sum(close_width) * @style.font_size / 100 + title_slack)
+  if @style is :title or @is_snug {
+    slack = if @is_snug { 0 } else { title_slack }
+    width = min(width, @text.char_list().sum(close_width) * @style.font_size / 100 + slack)
   }
 
   Area { x: @x, y: @y, half_width: width / 2 + 20, half_height: @style.font_size * 6 / 10 }
 }
 
-fn dot_area(dot: Dot) -> Area {
-  radius = dot.radius.to_int(:up)
-  Area { x: dot.center.x, y: dot.center.y, half_width: radius, half_height: radius }
+// No more than the letter's printed width. The table's widths are rounded up by less than 2, except
+// the apostrophe's, and no letter is under a third of its guess.
+fn least_width(letter: Char) -> Int {
+  if letter != '\'' and arial_width(letter) is some(width) { return width - 2 }
+  text_width("{letter}") / 3
 }
 
-fn mark_area(mark: Mark) -> Area {
-  Area { x: mark.center.x, y: mark.center.y, half_width: mark.reach(), half_height: mark.reach() }
+// In hundredths of the font's size, from the middle of a label.
+const accent_top = -60
+const capital_top = -36
+const small_letter_top = -16
+const baseline = 36
+const tail_bottom = 57
+
+// A letter's width includes up to this much white on either side.
+const side_bearing = 8
+
+const tailed_letters = ascii_set("gjpqyQ,;()[]\{}|@_")
+
+// Nearness is measured from a name's letters, which don't fill its area. Each side of them is only
+// known to be between two limits, so this has a box for each way of choosing those.
+fn Label.letter_boxes(self, place: Area) -> List<Area> {
+  is_ascii = @text.bytes.is_ascii()
+  has_tail = not is_ascii or @text.bytes.find_in(tailed_letters) is not none
+  letters = @text.char_list()
+  half_widths = [max(letters.sum(least_width) / 2 - side_bearing, 0), letters.sum(close_width) / 2]
+  size = @style.font_size
+  var boxes = List<Area>()
+  for left in half_widths {
+    for right in half_widths {
+      for top in [small_letter_top, if is_ascii { capital_top } else { accent_top }] {
+        for bottom in [baseline, if has_tail { tail_bottom } else { baseline }] {
+          boxes.push(Area {
+            x: place.x + (right - left) * size / 200,
+            y: place.y + (bottom + top) * size / 200,
+            half_width: (right + left) * size / 200,
+            half_height: (bottom - top) * size / 200,
+          })
+        }
+      }
+    }
+  }
+
+  boxes
 }
 
-// To the right and the left of the dot, then below and above, and then at its corners.
-const sides = [(1, 0), (-1, 0), (0, 1), (0, -1), (1, 1), (-1, 1), (1, -1), (-1, -1)]
+fn dot_shape(dot: Dot) -> Shape { Shape { center: dot.center, radius: F64(dot.radius) } }
+fn mark_shape(mark: Mark) -> Shape { Shape { center: mark.center, radius: F64(mark.reach()) } }
 
-fn places_beside(dot: Area, text: Str, style: Style) -> List<Label> {
-  label = Label { text, style, x: dot.x, y: dot.y }
-  across = dot.half_width + layout.cell_size + label.area().half_width
-  down = dot.half_height + layout.cell_size + label.area().half_height
-  sides.map(((right, below)) => Label {
-    ..label,
-    x: label.x + right * across,
-    y: label.y + below * down,
+// In eighths of the way out: to the right and the left of the dot, then below and above, and then
+// at its corners.
+const usual_sides: List<(Int, Int)> = [
+  (8, 0),
+  (-8, 0),
+  (0, 8),
+  (0, -8),
+  (8, 8),
+  (-8, 8),
+  (8, -8),
+  (-8, -8),
+]
+
+// All the way around the dot, from the middle of each side to the corners.
+const all_sides: List<(Int, Int)> = usual_sides[..4] + slid_sides()
+
+fn slid_sides() -> List<(Int, Int)> {
+  var sides = List<(Int, Int)>()
+  for slide in 1..8 {
+    for (right, below) in usual_sides[4..] {
+      sides.append([(right * slide / 8, below), (right, below * slide / 8)])
+    }
+  }
+
+  sides + usual_sides[4..]
+}
+
+fn places_beside(dot: Area, name: Area, sides: [(Int, Int)]) -> List<Area> {
+  across = dot.half_width + layout.cell_size + name.half_width
+  down = dot.half_height + layout.cell_size + name.half_height
+  sides.map(((right, below)) => Area {
+    ..name,
+    x: dot.x + right * across / 8,
+    y: dot.y + below * down / 8,
   })
 }
 

@@ -120,9 +120,10 @@ test "a name in capitals doesn't run into its own dot" {
 // The other tests show that a label's area is clear. This one shows that its text fits in there.
 test "a label's area is as wide as its text is printed, whatever its letters are" {
   style = each(Style.all)
+  is_snug = each(false, true)
   for (width, letters) in arial.widths {
     for letter in letters.chars {
-      label = Label { text: "{letter}".repeat(100), style, x: 0, y: 0 }
+      label = Label { text: "{letter}".repeat(100), style, x: 0, y: 0, is_snug }
       expect 2 * label.area().half_width >= width * style.font_size
     }
   }
@@ -413,7 +414,7 @@ test "with the planets and the samples, all lettering is clear at any site and t
 test "the caption moves off the midnight Sun, even if it has no clear place" {
   observer = Observer { latitude: 78.2, longitude: 15.6, time: utc("2027-06-21T23:00:00Z") }
   drawn = each(with_planets(observer), crowded(with_planets(observer)))
-  expect usual_caption(drawn).any(line => overlap(line.area(), mark_area(drawn.marks[0])))
+  expect usual_caption(drawn).any(line => overlap(line.area(), mark_shape(drawn.marks[0]).area()))
   expect_whole_caption_inside_rim(drawn)
   expect_lettering_clear_of_bodies(drawn)
 }
@@ -432,17 +433,20 @@ test "a body is named before a star that wants the same place" {
   empty = chart.new(helpers.march_evening(), [], [], -2.6, has_planets: true)
   usual = body_names_of(empty)
 
-  // The Moon's name is to its right, and this star's would go over it, from the top left.
-  dot = Dot { ..from_the_pole([star_on_caption(1.0)]).dots[0], center: disc.polar(5000, 265.1) }
-  expect overlap(usual[0].area(), places_beside(dot_area(dot), "Spot", :star_name)[0].area())
-  expect body_names_of(Chart { ..empty, dots: [dot] }) == usual
+  // The Moon's name is to its right. This star's would go over it, since a dot is on its other
+  // side.
+  dot = Dot { ..from_the_pole([star_on_caption(1.0)]).dots[0], center: disc.polar(5937, 263.6) }
+  other = Dot { ..from_the_pole([star_on_caption(2.0)]).dots[0], center: disc.polar(6334, 264.0) }
+  wanted = for_chart(Chart { ..empty, marks: [], dots: [dot, other] }).last() else panic("lettered")
+  expect wanted.text == "Spot" and overlap(usual[0].area(), wanted.area())
+  expect body_names_of(Chart { ..empty, dots: [dot, other] }) == usual
 }
 
 test "with no room beside its body, a name takes the nearest clear place, however far that is" {
   mark = with_planets(helpers.march_evening()).marks[0]
   var page = Layout.new()
   page.ink(Area { x: 1000, y: 0, half_width: 9000, half_height: 10_000 })
-  name = place_body_name(mark, page, []) else panic("the far east is clear")
+  name = place_body_name(mark, Shapes.new(), page, []) else panic("the far east is clear")
 
   // The Moon is at (4477, 659). Its name is 640 wide, and the ink ends at -8000.
   expect (name.x, name.y) == (-8400, 700)
@@ -450,7 +454,7 @@ test "with no room beside its body, a name takes the nearest clear place, howeve
 
   // It still goes there if no pointer could get around the lettering.
   wall = Area { x: 0, y: 0, half_width: 100, half_height: 10_000 }
-  expect place_body_name(mark, page, [wall]) == name
+  expect place_body_name(mark, Shapes.new(), page, [wall]) == name
 }
 
 test "with no clear place anywhere, a body is still named, near it and clear of other lettering" (
@@ -515,6 +519,12 @@ test "a title is never measured as narrower than it's printed" {
   }
 }
 
+test "a name's least width is never more than it's printed" {
+  for (width, letters) in arial.widths {
+    expect letters.chars.all(letter => least_width(letter) <= width)
+  }
+}
+
 const long_title = "Royal Astronomical Society of Canada, Kitchener-Waterloo Centre: Perseid watch "
   + "at Conestogo Lake Conservation Area, Thursday 12 August 2027, 10:30 pm EDT"
 
@@ -556,7 +566,7 @@ test "a long title is inside the rim and off the cardinal letters, even with no 
 test "a title that the bodies leave no place for is printed over them, and they're still named" {
   observer = Observer { latitude: 0.0, longitude: 0.0, time: utc("2027-04-02T12:00:00Z") }
   drawn = titled(with_planets(observer), widest)
-  expect drawn.marks.any(mark => overlap(mark_area(mark), caption_of(drawn)[0].area()))
+  expect drawn.marks.any(mark => overlap(mark_shape(mark).area(), caption_of(drawn)[0].area()))
   expect_whole_caption_inside_rim(drawn)
   expect_no_lettering_overlaps(drawn)
   expect_each_body_named(drawn)

@@ -4,6 +4,13 @@ import ./disc { Point }
 pub data Area { x: Int, y: Int, half_width: Size, half_height: Size }
 pub data Line { x1: Int, y1: Int, x2: Int, y2: Int }
 
+// This is 0 for a point inside the area.
+pub fn Area.distance_to(self, x: Int, y: Int) -> F64 {
+  across = max((x - @x).abs() - @half_width, 0)
+  down = max((y - @y).abs() - @half_height, 0)
+  F64(across * across + down * down).sqrt()
+}
+
 pub fn Line.crosses(self, area: Area) -> Bool {
   across = @x2 - @x1
   down = @y2 - @y1

@@ -217,3 +217,47 @@ test "in any huddle of stars and bodies, each is the nearest to its name" (
 ) {
   expect misread_dots(huddle(star_spots, body_spots)) == []
 }
+
+// Whether the name could go just above or below its star's dot, or just beside it, with a good
+// margin from every other dot.
+fn has_place_beside(own: Round, others: [Round]) -> Bool {
+  name = Label { text: own.name, style: :star_name, x: own.center.x, y: own.center.y }
+  centered = letters_of(name)
+  across = (own.radius + 60.0 + (centered.right - centered.left) / 2.0).to_int_clamped(0, 10_000)
+  down = (own.radius + 160.0).to_int_clamped(0, 10_000)
+  var moves: List<(Int, Int)> = [(across, 0), (-across, 0)]
+  for slide in -across / 2..=across / 2 by 20 { moves.append([(slide, down), (slide, -down)]) }
+  moves.any(((right, below)) => {
+    letters = letters_of(Label { ..name, x: name.x + right, y: name.y + below })
+    others.all(other => other.gap_to(letters) > own.gap_to(letters) + 120.0)
+  })
+}
+
+type FaintTenths = Int where 16 <= it <= 45
+
+test "a star's name is only left out if no place beside it will do" (
+  spots: List<(Spot, FaintTenths)>,
+) {
+  // The first star is there to give the second the longest name, and is too faint to matter.
+  middle = Spot { across: 0, down: 0 }
+  around = spots.map(((spot, tenths)) => (spot, Tenths(tenths)))
+  drawn = huddle([(middle, Tenths(50)), (middle, Tenths(0))] + around, [])
+  stars = bright_stars_on(drawn)
+  expect has_names(drawn, ["Rigil Kentaurus"]) or not has_place_beside(stars[0], stars[1..])
+}
+
+test "of two stars in one place, the brighter is named, and both are if they're equally bright" {
+  middle = Spot { across: 0, down: 0 }
+  expect has_names(huddle([(middle, 10), (middle, 10)], []), ["Ain", "Rigil Kentaurus"])
+  unequal = huddle([(middle, 10), (middle, 9)], [])
+  expect has_names(unequal, ["Rigil Kentaurus"]) and not has_names(unequal, ["Ain"])
+}
+
+test "a name gives way to a star of magnitude 4.5, and not to a fainter one" {
+  alone = [(Spot { across: 0, down: 0 }, Tenths(10))]
+  above_name = Spot { across: 16, down: -9 }
+  expect labels.for_chart(huddle(alone + [(above_name, 46)], []))
+    == labels.for_chart(huddle(alone, []))
+  expect labels.for_chart(huddle(alone + [(above_name, 45)], []))
+    != labels.for_chart(huddle(alone, []))
+}
