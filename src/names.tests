@@ -3,7 +3,7 @@
 import ./arial
 import ./bodies { Body }
 import ./catalog { Star }
-import ./chart { Chart, Dot }
+import ./chart { Chart, Dot, Outline }
 import ./disc { Point }
 import ./figures
 import ./helpers { PlanetSecond, london, utc }
@@ -260,4 +260,100 @@ test "a name gives way to a star of magnitude 4.5, and not to a fainter one" {
     == labels.for_chart(huddle(alone, []))
   expect labels.for_chart(huddle(alone + [(above_name, 45)], []))
     != labels.for_chart(huddle(alone, []))
+}
+
+// The least value of a function that falls and then rises, between 0 and 1.
+fn least(value_at: fn(F64) -> F64) -> F64 {
+  var low = 0.0, high = 1.0
+  for _ in 0..30 {
+    third = (high - low) / 3.0
+    if value_at(low + third) < value_at(high - third) { high -= third } else { low += third }
+  }
+
+  value_at(low)
+}
+
+fn gap_to_figure(letters: Letters, figure: Outline) -> F64 {
+  var gap = F64.infinity()
+  for path in figure.paths {
+    for i in 1..path.size {
+      (x, y) = (F64(path[i].x), F64(path[i].y))
+      (across, down) = (F64(path[i - 1].x) - x, F64(path[i - 1].y) - y)
+      if letters.distance_to(x, y) - across.hypot(down) > gap { continue }
+      gap = min(gap, least(along => letters.distance_to(x + across * along, y + down * along)))
+    }
+  }
+
+  gap
+}
+
+// Each figure's name that's nearer to another figure's lines than to its own.
+fn misread_figures(drawn: Chart) -> List<Text> {
+  labels.for_chart(drawn).filter_map(name => {
+    if name.style is not :figure_name { return none }
+    letters = letters_of(name)
+    own = drawn.outlines.first_where(figure => figure.name == name.text) else panic("it's drawn")
+    gap = gap_to_figure(letters, own)
+    other =
+      try drawn.outlines.first_where(figure => gap_to_figure(letters, figure) < gap - rounding)
+    "{name.text} is by {other.name}"
+  })
+}
+
+const serpent_stars = """
+  Rasalhague  17h34m56.1s +12d33m36s 2.1
+  Kappa Oph   16h57m40.1s +09d22m30s 3.2
+  Yed Prior   16h14m20.7s -03d41m40s 2.7
+  Zeta Oph    16h37m09.5s -10d34m02s 2.6
+  Sabik       17h10m22.7s -15d43m30s 2.4
+  Cebalrai    17h43m28.4s +04d34m02s 2.8
+  Beta Ser    15h46m11.3s +15d25m19s 3.7
+  Gamma Ser   15h56m27.2s +15d39m42s 3.9
+  Kappa Ser   15h48m44.4s +18d08m30s 4.1
+  Delta Ser   15h34m48.1s +10d32m20s 3.8
+  Unukalhai   15h44m16.1s +06d25m32s 2.6
+  Epsilon Ser 15h50m49.0s +04d28m40s 3.7
+  Mu Ser      15h49m37.2s -03d25m49s 3.5
+  Xi Ser      17h37m35.2s -15d23m55s 3.5
+  Eta Ser     18h21m18.6s -02d53m56s 3.3
+  Alya        18h56m13.2s +04d12m13s 4.6
+  """
+
+const ophiuchus =
+  "Ophiuchus: Rasalhague, Kappa Oph, Yed Prior, Zeta Oph, Sabik, Cebalrai, Rasalhague\n"
+
+const serpens = """
+  Serpens: Beta Ser, Gamma Ser, Kappa Ser, Beta Ser, Delta Ser, Unukalhai, Epsilon Ser, Mu Ser
+  Serpens: Xi Ser, Eta Ser, Alya
+  """
+
+fn serpent_chart(figure_list: Str) -> Chart {
+  los_angeles = Observer { latitude: 34.12, longitude: -118.3, time: utc("2027-07-15T05:00:00Z") }
+  chart_of(los_angeles, serpent_stars, figure_list)
+}
+
+test "Serpens isn't named inside Ophiuchus" {
+  drawn = serpent_chart(ophiuchus + serpens)
+  expect misread_figures(drawn) == []
+  expect has_names(drawn, ["Serpens", "Ophiuchus"])
+}
+
+test "Serpens is named by one of its parts, even with nothing between them" {
+  drawn = serpent_chart(serpens)
+  name = labels.for_chart(drawn).last() else panic("it's lettered")
+  expect name.text == "Serpens" and gap_to_figure(letters_of(name), drawn.outlines[0]) < 300.0
+}
+
+test "Taurus isn't named against Auriga's side" {
+  auriga_stars = """
+    Capella    05h16m41.4s +45d59m53s 0.1
+    Menkalinan 05h59m31.7s +44d56m51s 1.9
+    Mahasim    05h59m43.3s +37d12m45s 2.6
+    Hassaleh   04h56m59.6s +33d09m58s 2.7
+    """
+  auriga = "Auriga: Capella, Menkalinan, Mahasim, Elnath, Hassaleh, Capella"
+  drawn =
+    chart_of(london("2027-06-10T21:00:00Z"), "{auriga_stars}\n{taurus_stars}", "{auriga}\n{taurus}")
+  expect misread_figures(drawn) == []
+  expect has_names(drawn, ["Auriga"])
 }
