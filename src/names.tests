@@ -357,3 +357,45 @@ test "Taurus isn't named against Auriga's side" {
   expect misread_figures(drawn) == []
   expect has_names(drawn, ["Auriga"])
 }
+
+test "with the samples, each figure is the nearest to its name, at any site and time" (
+  latitude: sky.Latitude,
+  longitude: sky.Longitude,
+  second: PlanetSecond,
+) {
+  expect misread_figures(sample_chart(latitude, longitude, second)) == []
+}
+
+table FigureName | text: Str {
+  leo            | "Leo"
+  cygnus         | "Cygnus"
+  corona         | "Corona Borealis"
+  orion          | "Орион"
+}
+
+// A star in a patch of sky that's 36° across. There are few of them, so figures often share some.
+type Step = Int where 0 <= it <= 6
+data Node { across: Step, down: Step }
+
+fn Node.name(self) -> Text { "Star {@across} {@down}" }
+
+fn tangle(lines: [(FigureName, Node, Node)]) -> Chart {
+  var star_list = ""
+  for across in 0..=6 {
+    for down in 0..=6 {
+      minutes = 24 * across
+      right_ascension = "0{minutes / 60}h{(minutes % 60).zero_pad(2)}m00.0s"
+      declination = "+{(6 * down + 1).zero_pad(2)}d00m00s"
+      star_list.add("{Node { across, down }.name()} {right_ascension} {declination} 5.0\n")
+    }
+  }
+
+  strokes = lines.map(((figure, start, end)) => "{figure.text}: {start.name()}, {end.name()}")
+  chart_of(london("2027-01-07T18:00:00Z"), star_list, strokes.join("\n"))
+}
+
+test "in any tangle of figures, each is the nearest to its name" (
+  lines: List<(FigureName, Node, Node)>,
+) {
+  expect misread_figures(tangle(lines)) == []
+}
