@@ -26,6 +26,7 @@
 13. A chart without `--title` is exactly what it would be if there were no such option.
 14. Without a pointer, a star's or a body's name is never nearer to another body, or to another star
     of magnitude 4.5 or brighter, than to its own.
+15. A figure's name is never nearer to another figure's lines than to its own.
 
 ## Other rules
 - The projection is stereographic. Dashed rings mark altitudes of 30° and 60°, a cross the zenith,
@@ -49,11 +50,14 @@
 - Figures, and stars of magnitude 1.5 or brighter, are named where there's room. A name keeps clear
   of the rim, other lettering, lines, and dots of magnitude 4.5 or brighter, or else is left out.
   Its room is that of Latin, Greek or Cyrillic letters in Helvetica or Arial, and a guess for others.
-- Nearness is measured from the box around a name's letters to the edge of a dot, ring or disc that's
-  drawn. A tie is allowed. Where a letter's size is only a guess, the rule holds for any likely size.
+- Nearness is measured from the box around a name's letters to a line, or to the edge of a dot, ring
+  or disc, that's drawn. A tie is allowed, so figures that share lines can both be named. Where a
+  letter's size is only a guess, the rule holds for any likely size.
 - A star's or a body's name first tries its dot's four sides and corners, with room for a wider font.
   Then it tries 64 places around the dot, with only the room that Arial needs. The brighter star
   chooses first. A star whose dot is wholly inside another dot, ring or disc isn't named.
+- A figure is named once, near the middle of the largest part of it that has a place. Lines that cross,
+  or come within a few hundredths of the radius, are one part. The horizon may cut a figure into parts.
 - The caption's usual place is by the N on a chart for the equator or north of it, and otherwise by
   the S. If that isn't clear, as a name's has to be, its lines move together to the nearest clear
   place, on a grid of hundredths of the radius. If there's none, it stays in its usual place,

@@ -6,7 +6,8 @@ import ./disc { Point }
 import ./layout { Area, Layout, Line }
 import ./magnitudes { Magnitude }
 import ./marks { Mark }
-import ./nearness { Shape, Shapes }
+import ./nearness { Round, Shape, Shapes }
+import ./parts
 import ./sky { Observer }
 import ./titles { Title }
 
@@ -80,20 +81,23 @@ pub fn for_chart(chart: Chart) -> List<Label> {
   // A star's or a body's name could be taken for any of these.
   var rounds = Shapes.new()
   for mark in chart.marks {
-    page.ink(mark_shape(mark).area())
-    rounds.add(mark_shape(mark))
+    page.ink(mark_round(mark).area())
+    rounds.add(:round(mark_round(mark)))
   }
 
   // Lettering that can't be left out falls back on this page, which has no stars or lines.
   var bare_page = copy page
   for dot in chart.dots {
     if dot.star.magnitude > faintest_avoided { continue }
-    page.ink(dot_shape(dot).area())
-    rounds.add(dot_shape(dot))
+    page.ink(dot_round(dot).area())
+    rounds.add(:round(dot_round(dot)))
   }
 
+  // A figure's name could be taken for that of any of these.
+  var all_lines = Shapes.new()
   for outline in chart.outlines {
     for path in outline.paths { page.ink_path(path) }
+    for step in steps_of(outline) { all_lines.add(step) }
   }
 
   // The caption chooses before the names, since it can't be left out.
@@ -106,13 +110,18 @@ pub fn for_chart(chart: Chart) -> List<Label> {
   named = chart.dots.filter(dot => dot.star.magnitude <= faintest_named)
   for dot in named.sorted_by(dot => dot.star.magnitude) {
     name = Label { text: dot.star.name, style: :star_name, x: 0, y: 0 }
-    if place_beside(name, dot_shape(dot), rounds, page) is some(placed) {
+    if place_beside(name, dot_round(dot), rounds, page) is some(placed) {
       page.ink(placed.area())
       names.push(placed)
     }
   }
 
-  for outline in chart.outlines { place_first(places_within(outline), edit page, edit names) }
+  for outline in chart.outlines {
+    if place_figure_name(outline, all_lines, page) is some(placed) {
+      page.ink(placed.area())
+      names.push(placed)
+    }
+  }
 
   proof styles_tell_apart(cardinals, caption, body_names, names)
   cardinals + caption + body_names + names
@@ -255,7 +264,7 @@ fn place_body_name(mark: Mark, rounds: Shapes, page: Layout, lettering: [Area]) 
   claim if result is some(name) { name.style is :body_name and name.text == mark.body.title }
 
   name = Label { text: mark.body.title, style: :body_name, x: 0, y: 0 }
-  if place_beside(name, mark_shape(mark), rounds, page) is some(placed) { return placed }
+  if place_beside(name, mark_round(mark), rounds, page) is some(placed) { return placed }
 
   area = name.area()
   clear =
@@ -287,16 +296,17 @@ fn pointer_to(mark: Mark, name: Area) -> Line {
 }
 
 // If none of the usual places will do, the name makes do with less room, anywhere around its dot.
-fn place_beside(name: Label, own: Shape, others: Shapes, page: Layout) -> Label? {
+fn place_beside(name: Label, dot: Round, others: Shapes, page: Layout) -> Label? {
   claim if result is some(placed) { placed.style == name.style and placed.text == name.text }
 
+  own = [Shape.round(dot)]
   snug = Label { ..name, is_snug: true }
-  first_place(name, places_beside(own.area(), name.area(), usual_sides), own, others, page)
-    else first_place(snug, places_beside(own.area(), snug.area(), all_sides), own, others, page)
+  first_place(name, places_beside(dot.area(), name.area(), usual_sides), own, others, page)
+    else first_place(snug, places_beside(dot.area(), snug.area(), all_sides), own, others, page)
 }
 
 // Moves a name to the first of these places that's clear, and where nothing is nearer than its own.
-fn first_place(name: Label, places: [Area], own: Shape, others: Shapes, page: Layout) -> Label? {
+fn first_place(name: Label, places: [Area], own: [Shape], others: Shapes, page: Layout) -> Label? {
   claim if result is some(placed) { placed.style == name.style and placed.text == name.text }
 
   place = try places.first_where(at => {
@@ -306,13 +316,18 @@ fn first_place(name: Label, places: [Area], own: Shape, others: Shapes, page: La
   Label { ..name, x: place.x, y: place.y }
 }
 
-// A figure's name with no clear place is left out.
-fn place_first(choices: [Label], edit page: Layout, edit placed: List<Label>) {
-  claim every label in placed { (old placed).has(label) or choices.has(label) }
+// By the largest of the figure's parts that has a place for it.
+fn place_figure_name(outline: Outline, all_lines: Shapes, page: Layout) -> Label? {
+  claim if result is some(placed) { placed.style is :figure_name }
 
-  label = choices.first_where(choice => page.is_clear(choice.area())) else return
-  page.ink(label.area())
-  placed.push(label)
+  name = Label { text: outline.name, style: :figure_name, x: 0, y: 0 }
+  own = steps_of(outline)
+  for points in parts.of(outline) {
+    places = places_within(points, name.area())
+    if first_place(name, places, own, all_lines, page) is some(placed) { return placed }
+  }
+
+  none
 }
 
 // In Helvetica and Arial, a capital is up to 80 hundredths of the font's size wide, and any other
@@ -410,8 +425,17 @@ fn Label.letter_boxes(self, place: Area) -> List<Area> {
   boxes
 }
 
-fn dot_shape(dot: Dot) -> Shape { Shape { center: dot.center, radius: F64(dot.radius) } }
-fn mark_shape(mark: Mark) -> Shape { Shape { center: mark.center, radius: F64(mark.reach()) } }
+fn dot_round(dot: Dot) -> Round { Round { center: dot.center, radius: F64(dot.radius) } }
+fn mark_round(mark: Mark) -> Round { Round { center: mark.center, radius: F64(mark.reach()) } }
+
+fn steps_of(outline: Outline) -> List<Shape> {
+  var steps = List<Shape>()
+  for path in outline.paths {
+    for i in 1..path.size { steps.push(:step(path[i - 1], path[i])) }
+  }
+
+  steps
+}
 
 // In eighths of the way out: to the right and the left of the dot, then below and above, and then
 // at its corners.
@@ -450,27 +474,23 @@ fn places_beside(dot: Area, name: Area, sides: [(Int, Int)]) -> List<Area> {
   })
 }
 
-// In the middle of what shows of the figure, and then on wider and wider rings around that.
-fn places_within(outline: Outline) -> List<Label> {
-  claim every place in result { place.style is :figure_name }
+// No move at all, and then moves onto wider and wider rings.
+const ring_moves: List<Point> = rings()
 
-  points = outline.paths.flat_map(path => path)
-  x = points.sum(point => point.x) / points.size
-  y = points.sum(point => point.y) / points.size
-  var places: List<Label> = [Label { text: outline.name, style: :figure_name, x, y }]
+fn rings() -> List<Point> {
+  var moves: List<Point> = [disc.polar(0, 0.0)]
   for distance in 100..=1200 by 100 {
-    for azimuth in 0..360 by 30 {
-      offset = disc.polar(distance, F64(azimuth))
-      places.push(Label {
-        text: outline.name,
-        style: :figure_name,
-        x: x + offset.x,
-        y: y + offset.y,
-      })
-    }
+    for azimuth in 0..360 by 30 { moves.push(disc.polar(distance, F64(azimuth))) }
   }
 
-  places
+  moves
+}
+
+// In the middle of these points, and then further and further from there.
+fn places_within(points: [Point], name: Area) -> List<Area> {
+  x = points.sum(point => point.x) / points.size
+  y = points.sum(point => point.y) / points.size
+  ring_moves.map(move => Area { ..name, x: x + move.x, y: y + move.y })
 }
 
 fn cardinal_points() -> List<Label> {

@@ -6,9 +6,7 @@ pub data Line { x1: Int, y1: Int, x2: Int, y2: Int }
 
 // This is 0 for a point inside the area.
 pub fn Area.distance_to(self, x: Int, y: Int) -> F64 {
-  across = max((x - @x).abs() - @half_width, 0)
-  down = max((y - @y).abs() - @half_height, 0)
-  F64(across * across + down * down).sqrt()
+  length(max((x - @x).abs() - @half_width, 0), max((y - @y).abs() - @half_height, 0))
 }
 
 pub fn Line.crosses(self, area: Area) -> Bool {
@@ -21,6 +19,32 @@ pub fn Line.crosses(self, area: Area) -> Bool {
     and (@y1 + @y2 - 2 * area.y).abs() <= down.abs() + 2 * area.half_height
     and sideways.abs() <= area.half_width * down.abs() + area.half_height * across.abs()
 }
+
+// To the line's nearest point. It's exactly the same whichever way the line runs.
+pub fn Line.distance_to(self, x: Int, y: Int) -> F64 {
+  across = @x2 - @x1
+  down = @y2 - @y1
+  length_squared = across * across + down * down
+  along = (x - @x1) * across + (y - @y1) * down
+  if along <= 0 { return length(x - @x1, y - @y1) }
+  if along >= length_squared { return length(x - @x2, y - @y2) }
+  F64(((x - @x1) * down - (y - @y1) * across).abs()) / length(across, down)
+}
+
+// This is 0 if the line crosses the area. Otherwise they're nearest at an end or at a corner.
+pub fn Line.gap_to(self, area: Area) -> F64 {
+  if @crosses(area) { return 0.0 }
+  var gap = min(area.distance_to(@x1, @y1), area.distance_to(@x2, @y2))
+  for x in [area.x - area.half_width, area.x + area.half_width] {
+    for y in [area.y - area.half_height, area.y + area.half_height] {
+      gap = min(gap, @distance_to(x, y))
+    }
+  }
+
+  gap
+}
+
+fn length(across: Int, down: Int) -> F64 { F64(across * across + down * down).sqrt() }
 
 // The disc is divided into square cells, so a search takes no longer on a crowded chart.
 pub const cell_size = 40

@@ -399,3 +399,27 @@ test "in any tangle of figures, each is the nearest to its name" (
 ) {
   expect misread_figures(tangle(lines)) == []
 }
+
+test "figures that share their lines are all named, whichever way they're drawn" {
+  (start, bend, end) =
+    (Node { across: 0, down: 0 }, Node { across: 3, down: 1 }, Node { across: 4, down: 4 })
+  whole: List<(FigureName, Node, Node)> = [(:leo, start, bend), (:leo, bend, end)]
+  drawn = tangle(whole + [(:cygnus, end, bend), (:orion, bend, start), (:orion, bend, end)])
+  expect has_names(drawn, ["Leo", "Cygnus", "Орион"])
+  expect misread_figures(drawn) == []
+}
+
+test "a figure in two parts is named by the smaller, if the larger has no place" {
+  long = (Node { across: 0, down: 0 }, Node { across: 0, down: 2 })
+  short = (Node { across: 6, down: 6 }, Node { across: 5, down: 6 })
+  plain = tangle([(:leo, short.0, short.1), (:leo, long.0, long.1)])
+  [short_path, long_path] = plain.outlines[0].paths else panic("both are up")
+
+  // Bright dots cover all that's near the longer part.
+  filler = huddle([(Spot { across: 0, down: 0 }, 20)], []).dots[0]
+  covered = Chart { ..plain, dots: long_path.map(center => Dot { ..filler, center, radius: 1500 }) }
+  (drawn, path) = each((plain, long_path), (covered, short_path))
+  name = labels.for_chart(drawn).last() else panic("it's lettered")
+  expect name.text == "Leo"
+  expect gap_to_figure(letters_of(name), Outline { name: "Leo", paths: [path] }) < 300.0
+}

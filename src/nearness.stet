@@ -1,23 +1,31 @@
 // Measures how near a name is to the things on a chart, since a reader takes it for the nearest's.
 import ./disc { Point }
-import ./layout { Area }
+import ./layout { Area, Line }
 
 // A dot, a ring or a disc.
-pub data Shape { center: Point, radius: F64 }
+pub data Round { center: Point, radius: F64 }
 
 // The square around it.
-pub fn Shape.area(self) -> Area {
+pub fn Round.area(self) -> Area {
   Area { x: @center.x, y: @center.y, half_width: whole(@radius), half_height: whole(@radius) }
 }
 
-// From the area to the shape's edge. It's negative if they overlap.
-fn Shape.gap_to(self, area: Area) -> F64 { area.distance_to(@center.x, @center.y) - @radius }
+// A step is one of the short, straight pieces that a figure's lines are drawn in.
+pub type Shape = round(Round) | step(Point, Point)
+
+// From the area to the shape's edge. It's negative if the area reaches into a round one.
+fn Shape.gap_to(self, area: Area) -> F64 {
+  match self {
+    :round(round) => area.distance_to(round.center.x, round.center.y) - round.radius
+    :step(start, end) => Line { x1: start.x, y1: start.y, x2: end.x, y2: end.y }.gap_to(area)
+  }
+}
 
 // Shapes are kept by the square of the disc that they're in, so a search only tries those nearby.
 const square_size = 500
 const squares_across = 2 * disc.radius / square_size + 1
 
-// No shape reaches further than `reach` from the point that it's kept by.
+// No shape reaches further than `reach`, across or down, from the point that it's kept by.
 pub type Shapes { squares: List<List<Shape>>, reach: Int }
 
 pub fn Shapes.new() -> Shapes {
@@ -25,14 +33,20 @@ pub fn Shapes.new() -> Shapes {
 }
 
 pub fn Shapes.add(edit self, shape: Shape) {
-  @reach = max(@reach, whole(shape.radius))
-  @squares[square_at(shape.center.y) * squares_across + square_at(shape.center.x)].push(shape)
+  (point, reach) = match shape {
+    :round(round) => (round.center, whole(round.radius))
+    :step(start, end) => (start, max((end.x - start.x).abs(), (end.y - start.y).abs()))
+  }
+
+  @reach = max(@reach, reach)
+  @squares[square_at(point.y) * squares_across + square_at(point.x)].push(shape)
 }
 
 // Whether any of these is nearer to the area than `own` is. A tie isn't, so `own` may be among
 // them.
-pub fn Shapes.has_nearer(self, area: Area, own: Shape) -> Bool {
-  gap = own.gap_to(area)
+pub fn Shapes.has_nearer(self, area: Area, own: [Shape]) -> Bool {
+  nearest = own.min_by(shape => shape.gap_to(area)) else panic("what's named is drawn")
+  gap = nearest.gap_to(area)
   across = area.half_width + whole(gap) + @reach
   down = area.half_height + whole(gap) + @reach
   for row in square_at(area.y - down)..=square_at(area.y + down) {
