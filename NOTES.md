@@ -56,8 +56,9 @@
 - A star's or a body's name first tries its dot's four sides and corners, with room for a wider font.
   Then it tries 64 places around the dot, with only the room that Arial needs. The brighter star
   chooses first. A star whose dot is wholly inside another dot, ring or disc isn't named.
-- A figure is named once, near the middle of the largest part of it that has a place. Lines that cross,
-  or come within a few hundredths of the radius, are one part. The horizon may cut a figure into parts.
+- A figure is named once, by the largest part of it that has a place: near that part's middle, or else
+  beside its lines. Lines that cross, or come within a few hundredths of the radius, are one part. The
+  horizon may cut a figure into parts.
 - The caption's usual place is by the N on a chart for the equator or north of it, and otherwise by
   the S. If that isn't clear, as a name's has to be, its lines move together to the nearest clear
   place, on a grid of hundredths of the radius. If there's none, it stays in its usual place,

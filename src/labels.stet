@@ -323,7 +323,7 @@ fn place_figure_name(outline: Outline, all_lines: Shapes, page: Layout) -> Label
   name = Label { text: outline.name, style: :figure_name, x: 0, y: 0 }
   own = steps_of(outline)
   for points in parts.of(outline) {
-    places = places_within(points, name.area())
+    places = places_within(points, name.area()) + places_along(points, name.area())
     if first_place(name, places, own, all_lines, page) is some(placed) { return placed }
   }
 
@@ -491,6 +491,20 @@ fn places_within(points: [Point], name: Area) -> List<Area> {
   x = points.sum(point => point.x) / points.size
   y = points.sum(point => point.y) / points.size
   ring_moves.map(move => Area { ..name, x: x + move.x, y: y + move.y })
+}
+
+// A figure's name is tried beside about this many of its points, however long its lines are.
+const points_tried = 24
+
+// For a figure that has another in its middle, as the Winter Hexagon has Orion.
+fn places_along(points: [Point], name: Area) -> List<Area> {
+  var places = List<Area>()
+  for i in 0..points.size by points.size.ceil_div(points_tried) {
+    spot = Round { center: points[i], radius: F64(layout.cell_size) }
+    places.append(places_beside(spot.area(), name, usual_sides))
+  }
+
+  places
 }
 
 fn cardinal_points() -> List<Label> {

@@ -423,3 +423,10 @@ test "a figure in two parts is named by the smaller, if the larger has no place"
   expect name.text == "Leo"
   expect gap_to_figure(letters_of(name), Outline { name: "Leo", paths: [path] }) < 300.0
 }
+
+test "a figure that's wrapped around another is named beside its own lines" {
+  hexagon = "Winter Hexagon: Sirius, Procyon, Pollux, Capella, Aldebaran, Rigel, Sirius"
+  drawn = chart_of(london("2027-01-07T21:00:00Z"), sample_stars, sample_figures + hexagon)
+  expect has_names(drawn, ["Winter Hexagon", "Orion"])
+  expect misread_figures(drawn) == []
+}
