@@ -8,6 +8,7 @@ import ./disc { Point }
 import ./figures
 import ./helpers { PlanetSecond, london, utc }
 import ./labels { Label }
+import ./layout { Line }
 import ./magnitudes { Magnitude }
 import ./marks { Mark }
 import ./sky { Observer }
@@ -429,4 +430,29 @@ test "a figure that's wrapped around another is named beside its own lines" {
   drawn = chart_of(london("2027-01-07T21:00:00Z"), sample_stars, sample_figures + hexagon)
   expect has_names(drawn, ["Winter Hexagon", "Orion"])
   expect misread_figures(drawn) == []
+}
+
+// Whether the line's ink, which is 10 wide, is on any part of it.
+fn Round.is_touched_by(self, line: Line) -> Bool {
+  (x, y) = (F64(line.x1 - @center.x), F64(line.y1 - @center.y))
+  (across, down) = (F64(line.x2 - line.x1), F64(line.y2 - line.y1))
+  least(along => (x + across * along).hypot(y + down * along)) < @radius + 5.0 - rounding
+}
+
+// Each body that has a pointer, with the other bodies that its pointer touches.
+fn pointers_on(drawn: Chart) -> List<(Round, List<Text>)> {
+  rounds = bodies_on(drawn)
+  labels.for_chart(drawn).filter_map(name => {
+    pointer = try name.pointer
+    own = rounds.first_where(round => round.name == name.text) else panic("it's drawn")
+    touched = rounds.filter(other => other.name != own.name and other.is_touched_by(pointer))
+    (own, touched.map(other => other.name))
+  })
+}
+
+test "the pointers of Mercury and Jupiter touch no other body" {
+  drawn = chart_of(london("2027-08-20T19:00:00Z"), leo_stars, leo, has_planets: true)
+  expect pointers_on(drawn).flat_map(((_, touched)) => touched) == []
+  expect misread_dots(drawn) == []
+  expect has_names(drawn, ["Sun", "Mercury", "Venus", "Mars", "Jupiter"])
 }
