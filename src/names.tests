@@ -456,3 +456,50 @@ test "the pointers of Mercury and Jupiter touch no other body" {
   expect misread_dots(drawn) == []
   expect has_names(drawn, ["Sun", "Mercury", "Venus", "Mars", "Jupiter"])
 }
+
+// A line out from the body's dot, or from just inside its disc, to this distance from its center.
+fn Round.ray(self, degrees: Int, length: F64) -> Line {
+  (x, y) = (F64(degrees).to_radians().cos(), F64(degrees).to_radians().sin())
+  [x1, y1, x2, y2] = [x * length, y * length, x * (@radius - 60.0), y * (@radius - 60.0)].map(
+    offset => offset.round().to_int() else panic("it's finite")
+  ) else panic("there are four")
+  Line { x1: @center.x + x1, y1: @center.y + y1, x2: @center.x + x2, y2: @center.y + y2 }
+}
+
+// The fewest other bodies that are in any wedge of 6° around this one, if it has room for a name.
+fn fewest_in_the_way(own: Round, drawn: Chart) -> Int {
+  others = bodies_on(drawn).filter(other => other.name != own.name)
+  var fewest = others.size
+  for degrees in 0..360 by 3 {
+    room = own.ray(degrees, 4000.0)
+    if F64(room.x1).hypot(F64(room.y1)) > 8500.0 { continue }
+    wedge = [-3, -2, -1, 0, 1, 2, 3].map(turn => own.ray(degrees + turn, 20_000.0))
+    fewest = min(fewest, others.count(other => wedge.any(ray => other.is_touched_by(ray))))
+  }
+
+  fewest
+}
+
+// Each pointer that touches more bodies than it has to.
+fn misleading_pointers(drawn: Chart) -> List<Text> {
+  pointers_on(drawn).filter_map(((own, touched)) => {
+    if touched.is_empty() or touched.size <= fewest_in_the_way(own, drawn) { return none }
+    "{own.name}'s touches {touched.join(" and ")}"
+  })
+}
+
+test "with the samples, a pointer touches as few bodies as it can, at any site and time" (
+  latitude: sky.Latitude,
+  longitude: sky.Longitude,
+  second: PlanetSecond,
+) {
+  expect misleading_pointers(sample_chart(latitude, longitude, second)) == []
+}
+
+test "in any huddle of stars and bodies, a pointer touches as few bodies as it can" (
+  star_spots: List<(Spot, Tenths)>,
+  body_spots: List<(Spot, Tenths)>,
+) {
+  set_time_limit(120s)
+  expect misleading_pointers(huddle(star_spots, body_spots)) == []
+}
