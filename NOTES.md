@@ -27,6 +27,7 @@
 14. Without a pointer, a star's or a body's name is never nearer to another body, or to another star
     of magnitude 4.5 or brighter, than to its own.
 15. A figure's name is never nearer to another figure's lines than to its own.
+16. A pointer touches no other body, if that can be avoided, and otherwise as few as it can.
 
 ## Other rules
 - The projection is stereographic. Dashed rings mark altitudes of 30° and 60°, a cross the zenith,
@@ -86,10 +87,11 @@
   title can lack even that.
 - Bodies are named after the caption is placed, in the order that they're drawn, and before stars and
   figures. If no place beside its body will do, a name takes the nearest clear place on the caption's
-  grid, with a thin pointer. A place whose pointer would cross the caption or a name is a last resort, and
-  later names keep clear of the pointer. It may cross a star, a line, a body or a cardinal letter.
+  grid, with a thin pointer, of those that keep rule 16. The pointer crosses the caption or a name only
+  if every such place would make it, and later names keep clear of it. It may cross a star, a line or a
+  cardinal letter. It touches a body if it's anywhere on its disc, or on or inside its ring.
 - A body's name with no clear place anywhere is printed near the body, among the stars and lines, but
-  clear of the rim, the bodies and other lettering.
+  clear of the rim, the bodies and other lettering. So is one whose pointer then touches fewer bodies.
 - A time outside the UTC years 1900 to 2050 exits with 2, before the files are read.
 - A star with exactly a body's name, such as `Mars`, is a mistake on its line, even if it has set.
   `MARS` and `Mars 2027` aren't, and nor is a figure with such a name.

@@ -53,6 +53,7 @@ const grid_step = 100
 
 // A pointer goes this far into its body's mark, which is through a planet's ring to its dot.
 const pointer_depth = 60
+pub const pointer_width = 10
 
 // The first-magnitude stars are named.
 const faintest_named: Magnitude = 1.5
@@ -247,8 +248,15 @@ fn name_bodies(
 
   var names = List<Label>(), lettering = caption.map(line => line.area())
   for mark in drawn {
-    name = place_body_name(mark, rounds, page, lettering)
-      else place_body_name(mark, rounds, bare_page, lettering)
+    others = drawn.filter(other => other.body != mark.body)
+
+    // A name is better among the stars and lines than with a pointer to the wrong body.
+    choices = [
+      place_body_name(mark, others, rounds, page, lettering),
+      place_body_name(mark, others, rounds, bare_page, lettering),
+    ]
+
+    name = choices.filter_map(choice => choice).min_by(choice => touched_by(choice.pointer, others))
       else panic("nine bodies and their lettering can't fill the disc")
     ink_both(name, edit page, edit bare_page)
     lettering.push(name.area())
@@ -258,9 +266,16 @@ fn name_bodies(
   names
 }
 
-// Beside the body if a place there will do, and otherwise in the nearest clear place, if there is
-// one. A place whose pointer would strike through other lettering is a last resort.
-fn place_body_name(mark: Mark, rounds: Shapes, page: Layout, lettering: [Area]) -> Label? {
+// Beside the body if a place there will do. Otherwise it takes a clear place, if there is one,
+// whose pointer touches the fewest other bodies. Of those it takes the nearest, and one whose
+// pointer would strike through other lettering is a last resort.
+fn place_body_name(
+  mark: Mark,
+  others: [Mark],
+  rounds: Shapes,
+  page: Layout,
+  lettering: [Area],
+) -> Label? {
   claim if result is some(name) { name.style is :body_name and name.text == mark.body.title }
 
   name = Label { text: mark.body.title, style: :body_name, x: 0, y: 0 }
@@ -269,10 +284,20 @@ fn place_body_name(mark: Mark, rounds: Shapes, page: Layout, lettering: [Area]) 
   area = name.area()
   clear =
     grid_from(mark.center).map(((x, y)) => Area { ..area, x, y }).filter(at => page.is_clear(at))
-  nearest = try clear.first()
-  place = clear.first_where(at => not lettering.any(other => pointer_to(mark, at).crosses(other)))
-    else nearest
+  place = try clear.min_by(at => {
+    pointer = pointer_to(mark, at)
+    (touched_by(pointer, others), lettering.any(other => pointer.crosses(other)))
+  })
+
   Label { ..name, x: place.x, y: place.y, pointer: pointer_to(mark, place) }
+}
+
+// How many of these bodies a pointer crosses or ends on.
+fn touched_by(pointer: Line?, drawn: [Mark]) -> Int {
+  line = pointer else return 0
+  drawn.count(mark => {
+    line.distance_to(mark.center.x, mark.center.y) <= F64(mark.reach() + pointer_width / 2)
+  })
 }
 
 // Places all over the disc, from the nearest to this point.

@@ -378,11 +378,45 @@ fn expect_no_pointer_through_lettering(drawn: Chart) {
   placed = for_chart(drawn).filter(label => label.style is not :cardinal)
   for i, name in placed {
     Line { x1, y1, x2, y2 } = name.pointer else continue
+    var struck = Set<Int>()
     for percent in 0..=100 {
       ink = spot(x1 + (x2 - x1) * percent / 100, y1 + (y2 - y1) * percent / 100, 0)
-      for j, other in placed { expect j == i or not overlap(ink, other.area()) }
+      for j, other in placed {
+        if j != i and overlap(ink, other.area()) { struck.add(j) }
+      }
     }
+
+    expect struck.all(j => j < i)
+    expect struck.is_empty() or is_hemmed_in(name, placed[..i], drawn)
   }
+}
+
+// Whether every way around the earlier lettering would take the name's pointer over more bodies.
+fn is_hemmed_in(name: Label, earlier: [Label], drawn: Chart) -> Bool {
+  mark = drawn.marks.first_where(own => own.body.title == name.text) else panic("it's drawn")
+  others = drawn.marks.filter(other => other.body != mark.body)
+  var page = Layout.new(), bare_page = Layout.new()
+  for label in cardinal_points() + earlier { ink_both(label, edit page, edit bare_page) }
+  for body in drawn.marks { page.ink(mark_round(body).area()) }
+  for dot in drawn.dots { page.ink(dot_round(dot).area()) }
+  for path in drawn.outlines.flat_map(outline => outline.paths) { page.ink_path(path) }
+  area = name.area()
+  grid_from(mark.center).all(((x, y)) => {
+    if not page.is_clear(Area { ..area, x, y }) { return true }
+    pointer = pointer_to(mark, Area { ..area, x, y })
+    earlier.any(other => pointer.crosses(other.area()))
+      or touched_by(pointer, others) > touched_by(name.pointer, others)
+  })
+}
+
+test "a pointer that's hemmed in crosses a name, and not a body" {
+  observer = Observer { latitude: 39.74, longitude: 21.02, time: utc("1997-12-28T17:00:00Z") }
+  drawn = with_planets(observer)
+  names = body_names_of(drawn)
+  uranus = names.first_where(name => name.text == "Uranus")?.pointer else panic("it has a pointer")
+  expect touched_by(uranus, drawn.marks.filter(mark => mark.body is not :uranus)) == 0
+  expect names.any(name => name.text == "Mars" and uranus.crosses(name.area()))
+  expect_no_pointer_through_lettering(drawn)
 }
 
 test "a pointer goes around the names of the bodies beside its own" {
@@ -446,7 +480,7 @@ test "with no room beside its body, a name takes the nearest clear place, howeve
   mark = with_planets(helpers.march_evening()).marks[0]
   var page = Layout.new()
   page.ink(Area { x: 1000, y: 0, half_width: 9000, half_height: 10_000 })
-  name = place_body_name(mark, Shapes.new(), page, []) else panic("the far east is clear")
+  name = place_body_name(mark, [], Shapes.new(), page, []) else panic("the far east is clear")
 
   // The Moon is at (4477, 659). Its name is 640 wide, and the ink ends at -8000.
   expect (name.x, name.y) == (-8400, 700)
@@ -454,7 +488,7 @@ test "with no room beside its body, a name takes the nearest clear place, howeve
 
   // It still goes there if no pointer could get around the lettering.
   wall = Area { x: 0, y: 0, half_width: 100, half_height: 10_000 }
-  expect place_body_name(mark, Shapes.new(), page, [wall]) == name
+  expect place_body_name(mark, [], Shapes.new(), page, [wall]) == name
 }
 
 test "with no clear place anywhere, a body is still named, near it and clear of other lettering" (

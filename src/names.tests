@@ -503,3 +503,35 @@ test "in any huddle of stars and bodies, a pointer touches as few bodies as it c
   set_time_limit(120s)
   expect misleading_pointers(huddle(star_spots, body_spots)) == []
 }
+
+test "a planet on the Sun's disc has a pointer that touches the Sun alone" {
+  drawn = chart_of(london("2027-08-20T12:00:00Z"), "", "", has_planets: true)
+  sun = drawn.marks[0]
+  on_disc = Chart {
+    ..drawn,
+    marks: drawn.marks.map(mark => if mark.body is :mercury {
+      Mark { ..mark, center: sun.center }
+    } else {
+      mark
+    }),
+  }
+
+  expect pointers_on(on_disc).any(((own, touched)) => own.name == "Mercury" and touched == ["Sun"])
+}
+
+test "a name goes among the stars, if its pointer could only reach a clear place through a body" {
+  var drawn = huddle([], [(Spot { across: 0, down: 0 }, 0), (Spot { across: -18, down: 0 }, -40)])
+  filler = Dot { ..huddle([(Spot { across: 0, down: 0 }, 20)], []).dots[0], radius: 150 }
+
+  // The only gaps in the stars are far to the east, where the brighter planet is in the way.
+  for distance in 0..=10_000 by 250 {
+    for azimuth in 0..360 by 2 {
+      if distance > 3000 and 80 < azimuth < 100 { continue }
+      drawn.dots.push(Dot { ..filler, center: disc.polar(distance, F64(azimuth)) })
+    }
+  }
+
+  names = labels.for_chart(drawn).filter(label => label.style is :body_name)
+  expect names[0].text == "Uranus" and names[0].x < -3000
+  expect pointers_on(drawn).flat_map(((_, touched)) => touched) == []
+}

@@ -126,7 +126,7 @@ fn label_markup(label: Label) -> Html {
 
 fn pointer_markup(label: Label) -> Html {
   Line { x1, y1, x2, y2 } = label.pointer else return ""
-  "<line x1=\"{x1}\" y1=\"{y1}\" x2=\"{x2}\" y2=\"{y2}\" stroke=\"#444444\" stroke-width=\"10\"/>\n"
+  "<line x1=\"{x1}\" y1=\"{y1}\" x2=\"{x2}\" y2=\"{y2}\" stroke=\"#444444\" stroke-width=\"{labels.pointer_width}\"/>\n"
 }
 
 // The pen is lifted to the path's first point, and draws a line to each of the others in turn.
