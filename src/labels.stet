@@ -284,12 +284,12 @@ fn place_body_name(
   area = name.area()
   clear =
     grid_from(mark.center).map(((x, y)) => Area { ..area, x, y }).filter(at => page.is_clear(at))
-  place = try clear.min_by(at => {
-    pointer = pointer_to(mark, at)
-    (touched_by(pointer, others), lettering.any(other => pointer.crosses(other)))
+  choices = clear.flat_map(at => pointers_to(mark, at).map(line => (at, line)))
+  (place, pointer) = try choices.min_by(((_, line)) => {
+    (touched_by(line, others), lettering.any(other => line.crosses(other)))
   })
 
-  Label { ..name, x: place.x, y: place.y, pointer: pointer_to(mark, place) }
+  Label { ..name, x: place.x, y: place.y, pointer }
 }
 
 // How many of these bodies a pointer crosses or ends on.
@@ -310,11 +310,19 @@ fn grid_from(point: Point) -> List<(Int, Int)> {
   places.sorted_by(((x, y)) => (x - point.x).pow(2) + (y - point.y).pow(2))
 }
 
-// From the nearest point of a name's area, which is clear of the mark, toward the mark's center.
-fn pointer_to(mark: Mark, name: Area) -> Line {
+// From the nearest point of a name's area, which is clear of the mark. A name that's above or below
+// the mark may also point from near either end, which can get around a body by the rim.
+fn pointers_to(mark: Mark, name: Area) -> List<Line> {
+  x = mark.center.x.clamp(name.x - name.half_width, name.x + name.half_width)
+  y = mark.center.y.clamp(name.y - name.half_height, name.y + name.half_height)
+  if y == mark.center.y { return [pointer_from(x, y, mark)] }
+  to_end = name.half_width * 2 / 3
+  [x, name.x - to_end, name.x + to_end].map(start => pointer_from(start, y, mark))
+}
+
+// Toward the mark's center.
+fn pointer_from(x1: Int, y1: Int, mark: Mark) -> Line {
   Point { x, y } = mark.center
-  x1 = x.clamp(name.x - name.half_width, name.x + name.half_width)
-  y1 = y.clamp(name.y - name.half_height, name.y + name.half_height)
   distance = ((x1 - x).pow(2) + (y1 - y).pow(2)).isqrt()
   short_by = mark.reach() - pointer_depth
   Line { x1, y1, x2: x + (x1 - x) * short_by / distance, y2: y + (y1 - y) * short_by / distance }

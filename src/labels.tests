@@ -403,9 +403,10 @@ fn is_hemmed_in(name: Label, earlier: [Label], drawn: Chart) -> Bool {
   area = name.area()
   grid_from(mark.center).all(((x, y)) => {
     if not page.is_clear(Area { ..area, x, y }) { return true }
-    pointer = pointer_to(mark, Area { ..area, x, y })
-    earlier.any(other => pointer.crosses(other.area()))
-      or touched_by(pointer, others) > touched_by(name.pointer, others)
+    pointers_to(mark, Area { ..area, x, y }).all(pointer => {
+      earlier.any(other => pointer.crosses(other.area()))
+        or touched_by(pointer, others) > touched_by(name.pointer, others)
+    })
   })
 }
 

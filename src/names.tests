@@ -535,3 +535,10 @@ test "a name goes among the stars, if its pointer could only reach a clear place
   expect names[0].text == "Uranus" and names[0].x < -3000
   expect pointers_on(drawn).flat_map(((_, touched)) => touched) == []
 }
+
+test "a pointer gets around the Sun, to a planet that's between it and the rim" {
+  (latitude, longitude, time) =
+    each((22.02, -152.36, "1997-03-12T17:00:00Z"), (48.63, -164.1, "1925-04-20T05:00:00Z"))
+  pointers = pointers_on(sample_chart(latitude, longitude, utc(time).seconds()))
+  expect not pointers.is_empty() and pointers.all(((_, touched)) => touched.is_empty())
+}
