@@ -324,6 +324,28 @@ test "a title that can't be printed whole on one line is refused, and no chart i
   })
 }
 
+test "a Hebrew title with a Latin word runs from the right, centered and as typed" with scenarios {
+  with_tool(() => {
+    write_file(
+      "stars",
+      """
+        Vega      18h36m56.3s +38d47m01s 0.0
+        Zeta Lyr  18h44m46.4s +37d36m18s 4.4
+        Sheliak   18h50m04.8s +33d21m46s 3.5
+        Sulafat   18h58m56.6s +32d41m22s 3.3
+        Delta Lyr 18h54m30.3s +36d53m55s 4.3
+        """,
+    )
+    write_file("figures", "Lyra: Vega, Zeta Lyr, Sheliak, Sulafat, Delta Lyr, Zeta Lyr\n")
+    title = "ערב כוכבים של NASA בתל אביב!"
+    tel_aviv = "stars figures --lat 32.08 --lon 34.78 --time 2027-07-15T19:00:00Z"
+    expect run_command("{tel_aviv} --title '{title}' -o chart.svg") == CommandResult {}
+    page = read_file("chart.svg") else panic("it's saved")
+    expect page.lines().filter(line => line.contains("direction")).join("\n")
+      == `<text x="0" y="-8678" font-size="230" fill="#444444" direction="rtl">` + "{title}</text>"
+  })
+}
+
 test "--help describes --title" with scenarios {
   with_tool(() => {
     expect run_command("--help").stdout.contains("--title TEXT          put this line at the top")
