@@ -1,3 +1,4 @@
+import unicode
 import ./catalog
 import ./figures
 import ./helpers { utc }
@@ -139,4 +140,39 @@ test "a title is in the caption and begins the page's own, and can't break the m
     <title>{escaped}: The sky from 51.48°N 0.1°W at 2027-03-14 21:00:00 UTC</title>
     <text x="0" y="-8678" font-size="230" fill="#444444">{escaped}</text>
     """
+}
+
+// The scripts that Unicode 17 writes from the right.
+const scripts_from_the_right = Set.of(
+  (
+    "Adlm Arab Armi Avst Chrs Cprt Elym Gara Hatr Hebr Hung Khar Lydi Mand Mani Mend Merc Mero Narb "
+      + "Nbat Nkoo Orkh Ougr Palm Phli Phlp Phnx Prti Rohg Samr Sarb Sidt Sogd Sogo Syrc Thaa Yezi"
+  ).words().map(code => "{code}")
+)
+
+// This stretches a word in Arabic and several other scripts, so it belongs to no one of them.
+const tatweel = '\u{640}'
+
+fn is_set_from_the_right(text: Str, style: Style) -> Bool {
+  element = label_markup(Label { text, style, x: 0, y: 0 }).text()
+  expect element.ends_with(">{text}</text>\n")
+  element.contains(` direction="rtl"`)
+}
+
+test "lettering runs from the right if its first letter is of such a script, whichever that is" {
+  set_time_limit(120s)
+  for code in 0..0x20000 {
+    letter = Char.of(u32(code)) else continue
+    if not unicode.is_letter(letter) { continue }
+    expected = letter == tatweel or scripts_from_the_right.has(unicode.script(letter).label)
+    expect is_set_from_the_right("{letter} NASA אב", :title) == expected
+  }
+}
+
+test "what comes before a name's or a title's first letter makes no difference to its direction" {
+  style = each(Style.title, Style.star_name, Style.figure_name)
+  start = each("", "2027: ", "(", "★ ", "٢٠٢٧ ", "؟", "\u{200e}", "\u{200f}")
+  expect is_set_from_the_right("{start}ليلة STEM!", style)
+  expect not is_set_from_the_right("{start}STEM ليلة!", style)
+  expect not is_set_from_the_right(start, style)
 }
