@@ -60,6 +60,9 @@
 - A figure is named once, by the largest part of it that has a place: near that part's middle, or else
   beside its lines. Lines that cross, or come within a few hundredths of the radius, are one part. The
   horizon may cut a figure into parts.
+- A title or a name runs from the right if its first letter is of a right-to-left script, and otherwise
+  from the left. Digits, signs and marks of direction before that letter don't count. The browser
+  chooses the direction on its tab, and in what pointing at a dot shows.
 - The caption's usual place is by the N on a chart for the equator or north of it, and otherwise by
   the S. If that isn't clear, as a name's has to be, its lines move together to the nearest clear
   place, on a grid of hundredths of the radius. If there's none, it stays in its usual place,

@@ -3,6 +3,7 @@
 // Centers and line ends are Points, which are inside the horizon. But ink has width, so everything
 // is also clipped to the horizon circle: a star that's just rising shows as part of a dot.
 import markup
+import unicode
 import ./chart { Chart, Dot, Outline }
 import ./coordinates
 import ./diameter { Diameter }
@@ -121,7 +122,22 @@ fn label_markup(label: Label) -> Html {
   // Not every printer knows dominant-baseline, so this centers the capitals by their usual height.
   size = label.style.font_size
   baseline = label.y + size * 36 / 100
-  "<text x=\"{label.x}\" y=\"{baseline}\" font-size=\"{size}\" fill=\"{ink(label.style)}\">{label.text}</text>\n{pointer_markup(label)}"
+
+  // A viewer doesn't go by the letters, and would order a Hebrew line's words from the left.
+  element: Html = if runs_from_the_right(label.text) {
+    "<text x=\"{label.x}\" y=\"{baseline}\" font-size=\"{size}\" fill=\"{ink(label.style)}\" direction=\"rtl\">{label.text}</text>"
+  } else {
+    "<text x=\"{label.x}\" y=\"{baseline}\" font-size=\"{size}\" fill=\"{ink(label.style)}\">{label.text}</text>"
+  }
+
+  "{element}\n{pointer_markup(label)}"
+}
+
+// These are the blocks that Unicode keeps for Hebrew, Arabic and the other right-to-left scripts.
+fn runs_from_the_right(text: Str) -> Bool {
+  first = text.chars.first_where(unicode.is_letter) else return false
+  Int(first) is 0x590..=0x8ff | 0xfb1d..=0xfdff | 0xfe70..=0xfeff | 0x10800..=0x10fff
+    | 0x1e800..=0x1efff
 }
 
 fn pointer_markup(label: Label) -> Html {
