@@ -15,6 +15,7 @@
    printing that number gives back the same text.
 5. A fainter star never has a larger dot.
 6. A mistake in my files is reported with its line, and never gives me a chart with parts missing.
+   Damage that leaves a good file, such as a line that has run into a comment, isn't a mistake.
 7. Every chart has its whole caption, once, inside the rim, and no star or line is moved or hidden
    to make room for it.
 8. A figure joins only the stars that it names, capitals included.

@@ -59,8 +59,11 @@ body's name, such as `Mars`, is a mistake.
 
 ## The files
 
-Both are UTF-8 text, and `#` starts a comment. The star list has a line for each star: its name, its
-J2000 right ascension and declination with every digit written out, and its magnitude.
+Both are UTF-8 text. `#` starts a comment, which runs to the end of its line, whatever it holds. The
+last line needs no line break.
+
+The star list has a line for each star: its name, its J2000 right ascension and declination with every
+digit written out, and its magnitude.
 
     Acrux   12h26m35.9s  -63d05m57s  0.8
     Gacrux  12h31m10.0s  -57d06m48s  1.6
@@ -95,10 +98,14 @@ from memory, and haven't been checked against a published catalog.
   side. The Moon isn't darkened in its own eclipses.
 - A title's width is reckoned for Latin, Greek and Cyrillic letters in Helvetica or Arial. In a much
   wider font or script, the rim may cut the ends of a long one.
-- Two kinds of damage to a star list aren't caught. A line that's cut to a whole magnitude, such as
-  `1.6` to `1`, is read with that magnitude. A line that runs into the next before its first
-  coordinate is recognizable, as in `Vega 18h3Deneb 20h41m25.9s ...`, becomes part of the next star's
-  name.
+- Damage that leaves a good file isn't caught, and gives no warning:
+  - In either file, a line that has run into the comment before it is lost, as Deneb is in
+    `... 0.0 # in LyraDeneb 20h41m25.9s ...`.
+  - Either file loses the rest if it's cut off at the end of a line or in a comment. So does a figures
+    file that's cut off after a star's name, as in `Triangle: Vega, Altair`.
+  - A star's line that's cut to a whole magnitude, such as `1.6` to `1`, is read with that magnitude.
+  - A star's line that runs into the next before its first coordinate is recognizable, as in
+    `Vega 18h3Deneb 20h41m25.9s ...`, becomes part of the next star's name.
 
 ## What's proved, and what's tested
 

@@ -110,6 +110,28 @@ test "a list that ends in a magnitude's point is refused" with scenarios {
   })
 }
 
+test "in both files, a comment takes the rest of its line, and the last line needs no break"
+    with scenarios {
+  with_tool(() => {
+    august = "stars figures --lat 51.48 --lon -0.1 --time 2027-08-15T22:00:00Z"
+    vega = "Vega 18h36m56.3s +38d47m01s 0.0"
+    altair = "Altair 19h50m47.0s +08d52m06s 0.8\n"
+    write_file("stars", "{vega} # in LyraDeneb 20h41m25.9s +45d16m49s 1.3\n{altair}")
+    write_file("figures", "Triangle: Vega, Altair")
+    damaged = run_command(august)
+    expect damaged.exit_code == 0 and damaged.stderr == "" and not damaged.stdout.contains("Deneb")
+    expect damaged.stdout.contains("""
+      <text x="1414" y="1087" font-size="190" fill="#444444">Vega</text>
+      <text x="111" y="3953" font-size="190" fill="#444444">Altair</text>
+      <text x="-190" y="2212" font-size="220" fill="#3c62a0">Triangle</text>
+      """)
+
+    write_file("stars", "{vega}\n{altair}")
+    write_file("figures", "Triangle: Vega, Altair # one sideLyra: Vega, Sheliak\n")
+    expect run_command(august) == damaged
+  })
+}
+
 test "a whole magnitude is accepted, and a figure's own name may change its capitals"
     with scenarios {
   with_tool(() => {
