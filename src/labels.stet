@@ -6,7 +6,7 @@ import ./disc { Point }
 import ./layout { Area, Layout, Line }
 import ./magnitudes { Magnitude }
 import ./marks { Mark }
-import ./nearness { Round, Shape, Shapes }
+import ./nearness { Round, Shapes }
 import ./parts
 import ./sky { Observer }
 import ./titles { Title }
@@ -83,7 +83,7 @@ pub fn for_chart(chart: Chart) -> List<Label> {
   var rounds = Shapes.new()
   for mark in chart.marks {
     page.ink(mark_round(mark).area())
-    rounds.add(:round(mark_round(mark)))
+    rounds.add_round(mark_round(mark))
   }
 
   // Lettering that can't be left out falls back on this page, which has no stars or lines.
@@ -91,34 +91,36 @@ pub fn for_chart(chart: Chart) -> List<Label> {
   for dot in chart.dots {
     if dot.star.magnitude > faintest_avoided { continue }
     page.ink(dot_round(dot).area())
-    rounds.add(:round(dot_round(dot)))
+    rounds.add_round(dot_round(dot))
   }
 
   // A figure's name could be taken for that of any of these.
   var all_lines = Shapes.new()
   for outline in chart.outlines {
-    for path in outline.paths { page.ink_path(path) }
-    for step in steps_of(outline) { all_lines.add(step) }
+    for path in outline.paths {
+      page.ink_path(path)
+      all_lines.add_path(path)
+    }
   }
 
   // The caption chooses before the names, since it can't be left out.
   caption = caption_for(chart, page, bare_page, empty_page)
   for line in caption { ink_both(line, edit page, edit bare_page) }
 
-  body_names = name_bodies(chart.marks, rounds, caption, edit page, edit bare_page)
+  body_names = name_bodies(chart.marks, edit rounds, caption, edit page, edit bare_page)
 
   // Stars choose next, from the brightest, since a figure's name has more places to go.
   named = chart.dots.filter(dot => dot.star.magnitude <= faintest_named)
   for dot in named.sorted_by(dot => dot.star.magnitude) {
     name = Label { text: dot.star.name, style: :star_name, x: 0, y: 0 }
-    if place_beside(name, dot_round(dot), rounds, page) is some(placed) {
+    if place_beside(name, dot_round(dot), edit rounds, page) is some(placed) {
       page.ink(placed.area())
       names.push(placed)
     }
   }
 
   for outline in chart.outlines {
-    if place_figure_name(outline, all_lines, page) is some(placed) {
+    if place_figure_name(outline, edit all_lines, page) is some(placed) {
       page.ink(placed.area())
       names.push(placed)
     }
@@ -239,7 +241,7 @@ fn ink_both(label: Label, edit page: Layout, edit bare_page: Layout) {
 
 fn name_bodies(
   drawn: [Mark],
-  rounds: Shapes,
+  edit rounds: Shapes,
   caption: [Label],
   edit page: Layout,
   edit bare_page: Layout,
@@ -252,8 +254,8 @@ fn name_bodies(
 
     // A name is better among the stars and lines than with a pointer to the wrong body.
     choices = [
-      place_body_name(mark, others, rounds, page, lettering),
-      place_body_name(mark, others, rounds, bare_page, lettering),
+      place_body_name(mark, others, edit rounds, page, lettering),
+      place_body_name(mark, others, edit rounds, bare_page, lettering),
     ]
 
     name = choices.filter_map(choice => choice).min_by(choice => touched_by(choice.pointer, others))
@@ -272,14 +274,14 @@ fn name_bodies(
 fn place_body_name(
   mark: Mark,
   others: [Mark],
-  rounds: Shapes,
+  edit rounds: Shapes,
   page: Layout,
   lettering: [Area],
 ) -> Label? {
   claim if result is some(name) { name.style is :body_name and name.text == mark.body.title }
 
   name = Label { text: mark.body.title, style: :body_name, x: 0, y: 0 }
-  if place_beside(name, mark_round(mark), rounds, page) is some(placed) { return placed }
+  if place_beside(name, mark_round(mark), edit rounds, page) is some(placed) { return placed }
 
   area = name.area()
   clear =
@@ -329,38 +331,56 @@ fn pointer_from(x1: Int, y1: Int, mark: Mark) -> Line {
 }
 
 // If none of the usual places will do, the name makes do with less room, anywhere around its dot.
-fn place_beside(name: Label, dot: Round, others: Shapes, page: Layout) -> Label? {
+fn place_beside(name: Label, dot: Round, edit rounds: Shapes, page: Layout) -> Label? {
   claim if result is some(placed) { placed.style == name.style and placed.text == name.text }
 
-  own = [Shape.round(dot)]
+  usual = places_beside(dot.area(), name.area(), usual_sides)
+  if first_place(name, usual, edit rounds, page, letters => dot.gap_to(letters)) is some(placed) {
+    return placed
+  }
+
   snug = Label { ..name, is_snug: true }
-  first_place(name, places_beside(dot.area(), name.area(), usual_sides), own, others, page)
-    else first_place(snug, places_beside(dot.area(), snug.area(), all_sides), own, others, page)
-}
-
-// Moves a name to the first of these places that's clear, and where nothing is nearer than its own.
-fn first_place(name: Label, places: [Area], own: [Shape], others: Shapes, page: Layout) -> Label? {
-  claim if result is some(placed) { placed.style == name.style and placed.text == name.text }
-
-  place = try places.first_where(at => {
-    page.is_clear(at) and not name.letter_boxes(at).any(letters => others.has_nearer(letters, own))
-  })
-
-  Label { ..name, x: place.x, y: place.y }
+  around = places_beside(dot.area(), snug.area(), all_sides)
+  first_place(snug, around, edit rounds, page, letters => dot.gap_to(letters))
 }
 
 // By the largest of the figure's parts that has a place for it.
-fn place_figure_name(outline: Outline, all_lines: Shapes, page: Layout) -> Label? {
+fn place_figure_name(outline: Outline, edit all_lines: Shapes, page: Layout) -> Label? {
   claim if result is some(placed) { placed.style is :figure_name }
 
   name = Label { text: outline.name, style: :figure_name, x: 0, y: 0 }
-  own = steps_of(outline)
-  for points in parts.of(outline) {
-    places = places_within(points, name.area()) + places_along(points, name.area())
-    if first_place(name, places, own, all_lines, page) is some(placed) { return placed }
-  }
+  area = name.area()
+  places =
+    parts.of(outline).flat_map(points => places_within(points, area) + places_along(points, area))
+  first_place(
+    name,
+    places,
+    edit all_lines,
+    page,
+    letters => nearness.gap_to_paths(letters, outline.paths),
+  )
+}
 
-  none
+// Moves a name to the first of these places that's clear, and where nothing is nearer to its
+// letters than the thing that it names.
+fn first_place(
+  name: Label,
+  places: [Area],
+  edit others: Shapes,
+  page: Layout,
+  gap_to_own: fn(Area) -> F64,
+) -> Label? {
+  claim if result is some(placed) { placed.style == name.style and placed.text == name.text }
+
+  clear = places.filter(at => page.is_clear(at))
+  if clear.is_empty() { return none }
+  boxes = name.letter_boxes()
+  place = try clear.first_where(at => boxes.all(box => {
+    letters = Area { ..box, x: at.x + box.x, y: at.y + box.y }
+    not others.has_nearer(letters, gap_to_own(letters))
+  }))
+
+  Label { ..name, x: place.x, y: place.y }
 }
 
 // In Helvetica and Arial, a capital is up to 80 hundredths of the font's size wide, and any other
@@ -432,8 +452,9 @@ const side_bearing = 8
 const tailed_letters = ascii_set("gjpqyQ,;()[]\{}|@_")
 
 // Nearness is measured from a name's letters, which don't fill its area. Each side of them is only
-// known to be between two limits, so this has a box for each way of choosing those.
-fn Label.letter_boxes(self, place: Area) -> List<Area> {
+// known to be between two limits, so this has a box for each way of choosing those, with the
+// label at (0, 0).
+fn Label.letter_boxes(self) -> List<Area> {
   is_ascii = @text.bytes.is_ascii()
   has_tail = not is_ascii or @text.bytes.find_in(tailed_letters) is not none
   letters = @text.char_list()
@@ -444,9 +465,9 @@ fn Label.letter_boxes(self, place: Area) -> List<Area> {
     for right in half_widths {
       for top in [small_letter_top, if is_ascii { capital_top } else { accent_top }] {
         for bottom in [baseline, if has_tail { tail_bottom } else { baseline }] {
-          boxes.push(Area {
-            x: place.x + (right - left) * size / 200,
-            y: place.y + (bottom + top) * size / 200,
+          boxes.push_unique(Area {
+            x: (right - left) * size / 200,
+            y: (bottom + top) * size / 200,
             half_width: (right + left) * size / 200,
             half_height: (bottom - top) * size / 200,
           })
@@ -460,15 +481,6 @@ fn Label.letter_boxes(self, place: Area) -> List<Area> {
 
 fn dot_round(dot: Dot) -> Round { Round { center: dot.center, radius: F64(dot.radius) } }
 fn mark_round(mark: Mark) -> Round { Round { center: mark.center, radius: F64(mark.reach()) } }
-
-fn steps_of(outline: Outline) -> List<Shape> {
-  var steps = List<Shape>()
-  for path in outline.paths {
-    for i in 1..path.size { steps.push(:step(path[i - 1], path[i])) }
-  }
-
-  steps
-}
 
 // In eighths of the way out: to the right and the left of the dot, then below and above, and then
 // at its corners.

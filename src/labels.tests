@@ -479,9 +479,9 @@ test "a body is named before a star that wants the same place" {
 
 test "with no room beside its body, a name takes the nearest clear place, however far that is" {
   mark = with_planets(helpers.march_evening()).marks[0]
-  var page = Layout.new()
+  var page = Layout.new(), rounds = Shapes.new()
   page.ink(Area { x: 1000, y: 0, half_width: 9000, half_height: 10_000 })
-  name = place_body_name(mark, [], Shapes.new(), page, []) else panic("the far east is clear")
+  name = place_body_name(mark, [], edit rounds, page, []) else panic("the far east is clear")
 
   // The Moon is at (4477, 659). Its name is 640 wide, and the ink ends at -8000.
   expect (name.x, name.y) == (-8400, 700)
@@ -489,7 +489,7 @@ test "with no room beside its body, a name takes the nearest clear place, howeve
 
   // It still goes there if no pointer could get around the lettering.
   wall = Area { x: 0, y: 0, half_width: 100, half_height: 10_000 }
-  expect place_body_name(mark, [], Shapes.new(), page, [wall]) == name
+  expect place_body_name(mark, [], edit rounds, page, [wall]) == name
 }
 
 test "with no clear place anywhere, a body is still named, near it and clear of other lettering" (

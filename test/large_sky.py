@@ -202,6 +202,18 @@ def check_with_title(svg, plain):
     assert hypot(x + TITLE_WIDTH / 2, baseline + 230) < RADIUS
 
 
+def check_dense_patch():
+    """Checks that names aren't compared in pairs, which would take minutes for these stars."""
+    place = "06h00m00.0s +40d00m00s"
+    with open("patch", "w") as file:
+        file.writelines(f"HIP {number} {place} 1.0\n" for number in range(300_000))
+        file.write(f"Brightest {place} 0.0\n")
+    command = [os.environ["PROGRAM"], "patch", os.devnull, "--time", TIME.isoformat()]
+    command += ["--lat", "90", "--lon", "0"]
+    svg = ElementTree.fromstring(subprocess.check_output(command, timeout=60))
+    assert [name.text for name in svg.findall(".//*[@font-size='190']")] == ["Brightest"]
+
+
 def main():
     rng = random.Random(1)
     stars = [random_star(rng, f"HIP {number}") for number in range(STAR_COUNT)]
@@ -223,6 +235,7 @@ def main():
     check_with_planets(ElementTree.fromstring(with_planets), svg)
     with_title = subprocess.check_output(command + ["--planets", "--title", TITLE], timeout=60)
     check_with_title(ElementTree.fromstring(with_title), svg)
+    check_dense_patch()
 
 
 main()
