@@ -443,7 +443,7 @@ fn least_width(letter: Char) -> Int {
 const accent_top = -60
 const capital_top = -36
 const small_letter_top = -16
-const baseline = 36
+pub const baseline = 36
 const tail_bottom = 57
 
 // A letter's width includes up to this much white on either side.

@@ -121,7 +121,7 @@ fn label_markup(label: Label) -> Html {
 
   // Not every printer knows dominant-baseline, so this centers the capitals by their usual height.
   size = label.style.font_size
-  baseline = label.y + size * 36 / 100
+  baseline = label.y + size * labels.baseline / 100
 
   // A viewer doesn't go by the letters, and would order a Hebrew line's words from the left.
   element: Html = if runs_from_the_right(label.text) {
