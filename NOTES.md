@@ -1,10 +1,7 @@
 # Notes
 
 ## Open questions
-- A title is one line at the caption's size, so one of more than about 170 letters can't be inside the
-  rim. Should it be broken into lines, or set smaller? For now it exits with 2, which keeps rules 2, 7
-  and 12. More lines would also let a title of over about 65 letters stay by the N or the S, where
-  now it has to move inward, often among the stars.
+None.
 
 ## Rules that must always hold
 1. Every star is drawn where it is in my sky at that time, and a star that has set isn't drawn.
@@ -103,6 +100,7 @@
 ## Other rules, with `--title`
 - The title is the caption's first line, with the others' size, ink and spacing. By the N it takes the
   time's usual place, and the others go one lower. By the S they stay, and it goes above them.
+- A title is never broken into lines, or set smaller.
 - Only the ordinary space is dropped at the ends or run together. A no-break space prints as typed.
 - A title is refused if it has nothing but spaces of any kind and invisible characters. So is one with
   a control character, U+2028 or U+2029, or with what an SVG can't hold: U+FFFE, U+FFFF, or bytes that

@@ -29,6 +29,21 @@ Every chart has the same scale and says where and when it's for, so a set can be
 The exit code is 1 for a mistake in a file, 2 for a wrong option or a file that can't be read, and 3
 if the chart couldn't be written.
 
+## Names
+
+Figures, and stars of magnitude 1.5 or brighter, are named where there's room. A name belongs to what's
+nearest to its letters:
+
+- No other body, and no other star of magnitude 4.5 or brighter, is nearer to a star's or a body's name
+  than its own. If no place beside it will do, a star's name is left out, and a body's gets a pointer.
+- A pointer touches no other body, unless it has to, as for a planet on the Sun's disc. Then it touches
+  as few as it can.
+- No other figure's lines are nearer to a figure's name than its own, or else the name is left out. A
+  figure in separate parts, such as Serpens, is named once, by one of them.
+
+A name or a title whose first letter is Hebrew, Arabic or of another right-to-left script runs from the
+right.
+
 ## A title
 
 `--title "Year 5 star night"` adds a first line to the caption, above the time, and begins the name
@@ -98,6 +113,8 @@ from memory, and haven't been checked against a published catalog.
   side. The Moon isn't darkened in its own eclipses.
 - A title's width is reckoned for Latin, Greek and Cyrillic letters in Helvetica or Arial. In a much
   wider font or script, the rim may cut the ends of a long one.
+- Names are measured in those fonts too. In a wider one, a name in a tight place may touch its
+  neighbors, or come nearer to one than to its own dot.
 - Damage that leaves a good file isn't caught, and gives no warning:
   - In either file, a line that has run into the comment before it is lost, as Deneb is in
     `... 0.0 # in LyraDeneb 20h41m25.9s ...`.
@@ -164,8 +181,12 @@ Only tested:
 - That a title is printed above the time and inside the rim, how its spaces are tidied, which titles
   are refused, and the name on the browser's tab.
 - The lettering's place, size and ink in the SVG.
-- The placing of names, and that they have room for Arial's Latin, Greek and Cyrillic letters. A name
-  can end up nearer to another star or body than to its own: see REVIEWS.md.
+- The placing of names, and that they have room for Arial's Latin, Greek and Cyrillic letters.
+- That a name is nearest to its own star, body or figure, that a star's is only left out if it has no
+  place, and that a pointer touches as few bodies as it can. They're measured by other formulas, on
+  generated huddles of stars, bodies and figures, and on the samples at generated sites and times.
+- Which titles and names are marked to run from the right. The order that a viewer then prints the
+  words in was only checked by hand, in Chromium.
 - That the caption and the names keep clear of the bodies, unless a very long title has no other
   place, and that a body's name is inside the rim, and beside it or joined to it by a pointer, however
   crowded the chart is.
