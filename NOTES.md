@@ -1,7 +1,9 @@
 # Notes
 
 ## Open questions
-None.
+- Rule 16 is read as being about the clear places for a name. Should a name be printed across stars or
+  lines, if that's the only way for its pointer to miss another body? For now it isn't, since it would
+  be hard to read. With the samples, that came up on 1 of 30,000 random charts.
 
 ## Rules that must always hold
 1. Every star is drawn where it is in my sky at that time, and a star that has set isn't drawn.
@@ -92,7 +94,7 @@ None.
   if every such place would make it, and later names keep clear of it. It may cross a star, a line or a
   cardinal letter. It touches a body if it's anywhere on its disc, or on or inside its ring.
 - A body's name with no clear place anywhere is printed near the body, among the stars and lines, but
-  clear of the rim, the bodies and other lettering. So is one whose pointer then touches fewer bodies.
+  clear of the rim, the bodies and other lettering.
 - A time outside the UTC years 1900 to 2050 exits with 2, before the files are read.
 - A star with exactly a body's name, such as `Mars`, is a mistake on its line, even if it has set.
   `MARS` and `Mars 2027` aren't, and nor is a figure with such a name.

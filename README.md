@@ -36,8 +36,8 @@ nearest to its letters:
 
 - No other body, and no other star of magnitude 4.5 or brighter, is nearer to a star's or a body's name
   than its own. If no place beside it will do, a star's name is left out, and a body's gets a pointer.
-- A pointer touches no other body, unless it has to, as for a planet on the Sun's disc. Then it touches
-  as few as it can.
+- A pointer touches no other body, unless every clear place for the name would make it, as for a planet
+  on the Sun's disc. Then it touches as few as it can.
 - No other figure's lines are nearer to a figure's name than its own, or else the name is left out. A
   figure in separate parts, such as Serpens, is named once, by one of them.
 

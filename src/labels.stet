@@ -251,14 +251,8 @@ fn name_bodies(
   var names = List<Label>(), lettering = caption.map(line => line.area())
   for mark in drawn {
     others = drawn.filter(other => other.body != mark.body)
-
-    // A name is better among the stars and lines than with a pointer to the wrong body.
-    choices = [
-      place_body_name(mark, others, edit rounds, page, lettering),
-      place_body_name(mark, others, edit rounds, bare_page, lettering),
-    ]
-
-    name = choices.filter_map(choice => choice).min_by(choice => touched_by(choice.pointer, others))
+    name = place_body_name(mark, others, edit rounds, page, lettering)
+      else place_body_name(mark, others, edit rounds, bare_page, lettering)
       else panic("nine bodies and their lettering can't fill the disc")
     ink_both(name, edit page, edit bare_page)
     lettering.push(name.area())

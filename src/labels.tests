@@ -431,6 +431,14 @@ test "a pointer goes around the names of the bodies beside its own" {
   expect_no_pointer_through_lettering(drawn)
 }
 
+test "a name isn't printed on a line, even if no clear place lets its pointer miss another body" {
+  (latitude, longitude, time) =
+    each((0.0, 72.0, "1970-01-01T00:00:00Z"), (54.3, -29.78, "1954-01-05T13:00:00Z"))
+  drawn = with_planets(Observer { latitude, longitude, time: utc(time) })
+  expect_each_body_named(drawn)
+  expect_all_lettering_clear(drawn)
+}
+
 test "with the planets and the samples, all lettering is clear at any site and time" (
   latitude: sky.Latitude,
   longitude: sky.Longitude,

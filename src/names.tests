@@ -519,20 +519,21 @@ test "a planet on the Sun's disc has a pointer that touches the Sun alone" {
   expect pointers_on(on_disc).any(((own, touched)) => own.name == "Mercury" and touched == ["Sun"])
 }
 
-test "a name goes among the stars, if its pointer could only reach a clear place through a body" {
-  var drawn = huddle([], [(Spot { across: 0, down: 0 }, 0), (Spot { across: -18, down: 0 }, -40)])
+test "a name goes to a further gap in the stars, if a body is in the way to the nearest" {
+  var drawn = huddle([], [(Spot { across: 0, down: 0 }, 0), (Spot { across: 18, down: 0 }, -40)])
   filler = Dot { ..huddle([(Spot { across: 0, down: 0 }, 20)], []).dots[0], radius: 150 }
 
-  // The only gaps in the stars are far to the east, where the brighter planet is in the way.
+  // There's a gap in the west, beyond the brighter planet, and a further one in the east.
   for distance in 0..=10_000 by 250 {
     for azimuth in 0..360 by 2 {
-      if distance > 3000 and 80 < azimuth < 100 { continue }
+      if distance > 5000 and (85 < azimuth < 95 or 265 < azimuth < 275) { continue }
       drawn.dots.push(Dot { ..filler, center: disc.polar(distance, F64(azimuth)) })
     }
   }
 
   names = labels.for_chart(drawn).filter(label => label.style is :body_name)
-  expect names[0].text == "Uranus" and names[0].x < -3000
+  expect names[0].text == "Uranus" and names[0].x > 5000
+  expect names[1].text == "Neptune" and names[1].x < -5000
   expect pointers_on(drawn).flat_map(((_, touched)) => touched) == []
 }
 
