@@ -468,7 +468,9 @@ fn Round.ray(self, degrees: Int, length: F64) -> Line {
 
 // The fewest other bodies that are in any wedge of 6° around this one, if it has room for a name.
 fn fewest_in_the_way(own: Round, drawn: Chart) -> Int {
-  others = bodies_on(drawn).filter(other => other.name != own.name)
+  // A way out has to be clear by more than the rounding of its end, and of a pointer's.
+  widened = bodies_on(drawn).map(body => Round { ..body, radius: body.radius + 3.0 * rounding })
+  others = widened.filter(other => other.name != own.name)
   var fewest = others.size
   for degrees in 0..360 by 3 {
     room = own.ray(degrees, 4000.0)
