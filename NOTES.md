@@ -52,8 +52,8 @@
   of the rim, other lettering, lines, and dots of magnitude 4.5 or brighter, or else is left out.
   Its room is that of Latin, Greek or Cyrillic letters in Helvetica or Arial, and a guess for others.
 - Nearness is measured from the box around a name's letters to a line, or to the edge of a dot, ring
-  or disc, that's drawn. A tie is allowed, so figures that share lines can both be named. Where a
-  letter's size is only a guess, the rule holds for any likely size.
+  or disc, that's drawn. Dots may tie, and a line that figures share counts as each one's own. Where
+  a letter's size is only a guess, the rule holds for any likely size.
 - A star's or a body's name first tries its dot's four sides and corners, with room for a wider font.
   Then it tries 64 places around the dot, with only the room that Arial needs. The brighter star
   chooses first. A star whose dot is wholly inside another dot, ring or disc isn't named.

@@ -6,7 +6,7 @@ import ./disc { Point }
 import ./layout { Area, Layout, Line }
 import ./magnitudes { Magnitude }
 import ./marks { Mark }
-import ./nearness { Round, Shapes }
+import ./nearness { Letters, Round, Shapes }
 import ./parts
 import ./sky { Observer }
 import ./titles { Title }
@@ -97,10 +97,8 @@ pub fn for_chart(chart: Chart) -> List<Label> {
   // A figure's name could be taken for that of any of these.
   var all_lines = Shapes.new()
   for outline in chart.outlines {
-    for path in outline.paths {
-      page.ink_path(path)
-      all_lines.add_path(path)
-    }
+    for path in outline.paths { page.ink_path(path) }
+    all_lines.add_lines(outline.paths)
   }
 
   // The caption chooses before the names, since it can't be left out.
@@ -329,13 +327,14 @@ fn place_beside(name: Label, dot: Round, edit rounds: Shapes, page: Layout) -> L
   claim if result is some(placed) { placed.style == name.style and placed.text == name.text }
 
   usual = places_beside(dot.area(), name.area(), usual_sides)
-  if first_place(name, usual, edit rounds, page, letters => dot.gap_to(letters)) is some(placed) {
+  if first_place(name, usual, page, letters => rounds.has_nearer_round(dot, letters))
+      is some(placed) {
     return placed
   }
 
   snug = Label { ..name, is_snug: true }
   around = places_beside(dot.area(), snug.area(), all_sides)
-  first_place(snug, around, edit rounds, page, letters => dot.gap_to(letters))
+  first_place(snug, around, page, letters => rounds.has_nearer_round(dot, letters))
 }
 
 // By the largest of the figure's parts that has a place for it.
@@ -346,34 +345,23 @@ fn place_figure_name(outline: Outline, edit all_lines: Shapes, page: Layout) -> 
   area = name.area()
   places =
     parts.of(outline).flat_map(points => places_within(points, area) + places_along(points, area))
-  first_place(
-    name,
-    places,
-    edit all_lines,
-    page,
-    letters => nearness.gap_to_paths(letters, outline.paths),
-  )
+  first_place(name, places, page, letters => all_lines.has_nearer_line(outline.paths, letters))
 }
 
-// Moves a name to the first of these places that's clear, and where nothing is nearer to its
-// letters than the thing that it names.
+// Moves a name to the first of these places that's clear, and where it won't be taken for
+// another's.
 fn first_place(
   name: Label,
   places: [Area],
-  edit others: Shapes,
   page: Layout,
-  gap_to_own: fn(Area) -> F64,
+  is_misread: fn(Letters) -> Bool,
 ) -> Label? {
   claim if result is some(placed) { placed.style == name.style and placed.text == name.text }
 
   clear = places.filter(at => page.is_clear(at))
   if clear.is_empty() { return none }
-  boxes = name.letter_boxes()
-  place = try clear.first_where(at => boxes.all(box => {
-    letters = Area { ..box, x: at.x + box.x, y: at.y + box.y }
-    not others.has_nearer(letters, gap_to_own(letters))
-  }))
-
+  letters = name.letters()
+  place = try clear.first_where(at => not is_misread(letters.moved(at.x - name.x, at.y - name.y)))
   Label { ..name, x: place.x, y: place.y }
 }
 
@@ -445,32 +433,30 @@ const side_bearing = 8
 
 const tailed_letters = ascii_set("gjpqyQ,;()[]\{}|@_")
 
-// Nearness is measured from a name's letters, which don't fill its area. Each side of them is only
-// known to be between two limits, so this has a box for each way of choosing those, with the
-// label at (0, 0).
-fn Label.letter_boxes(self) -> List<Area> {
+// Nearness is measured from a name's letters, which don't fill its area.
+fn Label.letters(self) -> Letters {
   is_ascii = @text.bytes.is_ascii()
   has_tail = not is_ascii or @text.bytes.find_in(tailed_letters) is not none
-  letters = @text.char_list()
-  half_widths = [max(letters.sum(least_width) / 2 - side_bearing, 0), letters.sum(close_width) / 2]
-  size = @style.font_size
-  var boxes = List<Area>()
-  for left in half_widths {
-    for right in half_widths {
-      for top in [small_letter_top, if is_ascii { capital_top } else { accent_top }] {
-        for bottom in [baseline, if has_tail { tail_bottom } else { baseline }] {
-          boxes.push_unique(Area {
-            x: (right - left) * size / 200,
-            y: (bottom + top) * size / 200,
-            half_width: (right + left) * size / 200,
-            half_height: (bottom - top) * size / 200,
-          })
-        }
-      }
-    }
+  chars = @text.char_list()
+  Letters {
+    least: @box(max(chars.sum(least_width) - 2 * side_bearing, 0), small_letter_top, baseline),
+    most: @box(
+      chars.sum(close_width),
+      if is_ascii { capital_top } else { accent_top },
+      if has_tail { tail_bottom } else { baseline },
+    ),
   }
+}
 
-  boxes
+// These are in hundredths of the font's size.
+fn Label.box(self, width: Int, top: Int, bottom: Int) -> Area {
+  size = @style.font_size
+  Area {
+    x: @x,
+    y: @y + (bottom + top) * size / 200,
+    half_width: width * size / 200,
+    half_height: (bottom - top) * size / 200,
+  }
 }
 
 fn dot_round(dot: Dot) -> Round { Round { center: dot.center, radius: F64(dot.radius) } }

@@ -401,6 +401,25 @@ test "in any tangle of figures, each is the nearest to its name" (
   expect misread_figures(tangle(lines)) == []
 }
 
+test "a figure is the nearest to its name, though the widths of its letters are only guessed" {
+  rows: List<(FigureName, Step, Step, Step, Step)> = [
+    (:orion, 4, 1, 4, 2),
+    (:orion, 2, 0, 0, 3),
+    (:orion, 6, 0, 6, 2),
+    (:orion, 4, 5, 5, 2),
+    (:orion, 6, 3, 2, 2),
+    (:cygnus, 3, 4, 2, 0),
+    (:orion, 0, 4, 4, 0),
+  ]
+
+  drawn = tangle(
+    rows.map(
+      row => (row.0, Node { across: row.1, down: row.2 }, Node { across: row.3, down: row.4 })
+    )
+  )
+  expect misread_figures(drawn) == [] and has_names(drawn, ["Орион", "Cygnus"])
+}
+
 test "figures that share their lines are all named, whichever way they're drawn" {
   (start, bend, end) =
     (Node { across: 0, down: 0 }, Node { across: 3, down: 1 }, Node { across: 4, down: 4 })
