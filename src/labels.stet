@@ -438,13 +438,13 @@ fn Label.letters(self) -> Letters {
   is_ascii = @text.bytes.is_ascii()
   has_tail = not is_ascii or @text.bytes.find_in(tailed_letters) is not none
   chars = @text.char_list()
+  top = if is_ascii { capital_top } else { accent_top }
+  bottom = if has_tail { tail_bottom } else { baseline }
+
+  // The most is a hundredth larger all around, which is more than rounding takes off it.
   Letters {
     least: @box(max(chars.sum(least_width) - 2 * side_bearing, 0), small_letter_top, baseline),
-    most: @box(
-      chars.sum(close_width),
-      if is_ascii { capital_top } else { accent_top },
-      if has_tail { tail_bottom } else { baseline },
-    ),
+    most: @box(chars.sum(close_width) + 2, top - 1, bottom + 1),
   }
 }
 

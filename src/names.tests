@@ -175,6 +175,10 @@ test "with the samples, each star and body is the nearest to its name, at any si
   expect misread_dots(sample_chart(latitude, longitude, second)) == []
 }
 
+test "rounding doesn't leave the Moon's name a hair nearer to a star" {
+  expect misread_dots(sample_chart(-84.22454727620946, 0.0, -2_208_988_726)) == []
+}
+
 // One of the places in a patch that's 1,600 across, which is the width of two or three names.
 type Offset = Int where -40 <= it <= 40
 data Spot { across: Offset, down: Offset }
