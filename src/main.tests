@@ -101,6 +101,15 @@ test "a list may have both a Cen and A Cen" with scenarios {
   })
 }
 
+test "two exactly opposite stars can't be joined" with scenarios {
+  with_tool(() => {
+    write_file("stars", "East 01h00m00.0s +10d00m00s 2.0\nWest 13h00m00.0s -10d00m00s 2.0\n")
+    write_file("figures", "# No shorter arc joins these\nAxis: East, West\n")
+    expect run_command(london)
+      == refusal(1, `figures:2: no one line joins "East" and "West", which are exactly opposite`)
+  })
+}
+
 test "a list that ends in a magnitude's point is refused" with scenarios {
   with_tool(() => {
     write_file("stars", "Pollux 07h45m18.9s +28d01m34s 1.1\nCastor 07h34m36.0s +31d53m18s 1.")
@@ -152,8 +161,9 @@ test "a whole magnitude is accepted, and a figure's own name may change its capi
 
 test "an input is never overwritten" with scenarios {
   with_tool(() => {
-    expect run_command("{london} -o {each("stars", "./figures")}")
+    expect run_command("{london} -o {each("stars", "./stars", "./figures")}")
       == refusal(2, "--out would overwrite one of the inputs")
+    expect read_file("stars") == star_list and read_file("figures") == figure_list
   })
 }
 
@@ -328,10 +338,11 @@ test "a saved chart has its title, in a caption that has moved off Capella" with
   })
 }
 
+const too_long = "is too long to fit across the chart, which has room for about 170 letters"
+
 test "a title that can't be printed whole on one line is refused, and no chart is written"
     with scenarios {
   misfit = "must be one line of UTF-8 text that isn't blank, with no tab or other control character"
-  too_long = "is too long to fit across the chart, which has room for about 170 letters"
   (title, message) = each(
     ("", misfit),
     ("   ", misfit),
@@ -346,25 +357,187 @@ test "a title that can't be printed whole on one line is refused, and no chart i
   })
 }
 
+const lyra_stars = """
+  Vega      18h36m56.3s +38d47m01s 0.0
+  Zeta Lyr  18h44m46.4s +37d36m18s 4.4
+  Sheliak   18h50m04.8s +33d21m46s 3.5
+  Sulafat   18h58m56.6s +32d41m22s 3.3
+  Delta Lyr 18h54m30.3s +36d53m55s 4.3
+  """
+
+const lyra = "Lyra: Vega, Zeta Lyr, Sheliak, Sulafat, Delta Lyr, Zeta Lyr\n"
+
 test "a Hebrew title with a Latin word runs from the right, centered and as typed" with scenarios {
   with_tool(() => {
-    write_file(
-      "stars",
-      """
-        Vega      18h36m56.3s +38d47m01s 0.0
-        Zeta Lyr  18h44m46.4s +37d36m18s 4.4
-        Sheliak   18h50m04.8s +33d21m46s 3.5
-        Sulafat   18h58m56.6s +32d41m22s 3.3
-        Delta Lyr 18h54m30.3s +36d53m55s 4.3
-        """,
-    )
-    write_file("figures", "Lyra: Vega, Zeta Lyr, Sheliak, Sulafat, Delta Lyr, Zeta Lyr\n")
+    write_file("stars", lyra_stars)
+    write_file("figures", lyra)
     title = "ערב כוכבים של NASA בתל אביב!"
     tel_aviv = "stars figures --lat 32.08 --lon 34.78 --time 2027-07-15T19:00:00Z"
     expect run_command("{tel_aviv} --title '{title}' -o chart.svg") == CommandResult {}
     page = read_file("chart.svg") else panic("it's saved")
     expect page.lines().filter(line => line.contains("direction")).join("\n")
       == `<text x="0" y="-8678" font-size="230" fill="#444444" direction="rtl">` + "{title}</text>"
+  })
+}
+
+// The elements of the caption, the names and the pointers, which follow the four cardinal letters.
+fn lettering_in(page: Str) -> Text {
+  page.lines()
+    .filter(line => line.starts_with("<text ") or line.starts_with("<line "))[4..]
+    .join("\n")
+}
+
+test "a long title takes the caption inward, and Hebrew names run from the right" with scenarios {
+  with_tool(() => {
+    write_file("stars", lyra_stars.replace("Vega", "וגה"))
+    write_file("figures", lyra.replace("Vega", "וגה").replace("Lyra", "נבל"))
+    title = "Royal Astronomical Society of Canada, Kitchener-Waterloo Centre: Perseid watch at "
+      + "Conestogo Lake"
+    ontario = "stars figures --lat 43.68 --lon -80.72 --time 2027-08-12T22:30:00-04:00"
+    expect lettering_in(run_command("{ontario} --title '{title}'").stdout) == """
+      <text x="0" y="-7578" font-size="230" fill="#444444">{title}</text>
+      <text x="0" y="-7258" font-size="230" fill="#444444">2027-08-13 02:30:00 UTC</text>
+      <text x="0" y="-6938" font-size="230" fill="#444444">43.68°N 80.72°W</text>
+      <text x="247" y="492" font-size="190" fill="#444444" direction="rtl">וגה</text>
+      <text x="-535" y="419" font-size="220" fill="#3c62a0" direction="rtl">נבל</text>
+      """
+  })
+}
+
+test "a Russian title of 155 letters is refused" with scenarios {
+  with_tool(() => {
+    title = "Вечер наблюдения звёзд для учеников пятого класса и их родителей на школьном "
+      + "стадионе, с телескопами астрономического кружка и горячим чаем для всех гостей"
+    moscow = "stars figures --lat 55.75 --lon 37.62 --time 2027-08-12T20:00:00Z"
+    expect run_command("{moscow} --title '{title}'")
+      == refusal(2, "--title {too_long} (see --help)")
+  })
+}
+
+fn as_saved_on_windows(text: Str) -> Text { "\u{feff}{text}\n".replace("\n", "\r\n") }
+
+test "Orion is cut at the horizon, from files with CR LF and a byte-order mark" with scenarios {
+  with_tool(() => {
+    stars = """
+      Betelgeuse 05h55m10.3s +07d24m25s 0.5
+      Meissa     05h35m08.3s +09d56m03s 3.4
+      Bellatrix  05h25m07.9s +06d20m59s 1.6
+      Mintaka    05h32m00.4s -00d17m57s 2.2
+      Rigel      05h14m32.3s -08d12m06s 0.1
+      Saiph      05h47m45.4s -09d40m11s 2.1
+      Alnitak    05h40m45.5s -01d56m33s 1.8
+      Alnilam    05h36m12.8s -01d12m07s 1.7
+      """
+    orion = """
+      Orion: Betelgeuse, Meissa, Bellatrix, Mintaka, Rigel, Saiph, Alnitak, Betelgeuse
+      Orion: Alnitak, Alnilam, Mintaka
+      """
+    write_file("stars", as_saved_on_windows(stars))
+    write_file("figures", as_saved_on_windows(orion))
+    page = run_command("{at_time} 2027-01-07T17:00:00Z --faintest 1.7 --size 7.5in").stdout
+    expect page.contains(`width="7.5in" height="7.5in"`)
+    dots = page.lines().filter(line => line.ends_with("</title></circle>"))
+    expect dots.map(dot => dot.cut(':').0) == [
+      `<circle cx="-8758" cy="-378" r="97.8"><title>Betelgeuse`,
+      `<circle cx="-8166" cy="583" r="74.9"><title>Bellatrix`,
+      `<circle cx="-9390" cy="2555" r="107.0"><title>Rigel`,
+      `<circle cx="-9302" cy="1084" r="73.0"><title>Alnilam`,
+    ]
+
+    // Saiph hasn't risen, so the lines to it from Rigel and Alnitak end on the rim.
+    expect page.contains("M-9390,2555L-9549,2474L-9709,2391M-9916,1290L-9717,1161L-9521,1037M")
+    expect lettering_in(page) == """
+      <text x="0" y="-8678" font-size="230" fill="#444444">2027-01-07 17:00:00 UTC</text>
+      <text x="0" y="-8358" font-size="230" fill="#444444">51.48°N 0.1°W, to magnitude 1.7</text>
+      <text x="-8919" y="2623" font-size="190" fill="#444444">Rigel</text>
+      <text x="-8758" y="-562" font-size="190" fill="#444444">Betelgeuse</text>
+      <text x="-8546" y="1241" font-size="220" fill="#3c62a0">Orion</text>
+      """
+  })
+}
+
+test "Uranus is on the Moon's disc, and has a pointer" with scenarios {
+  with_tool(() => {
+    stars = """
+      Zavijava     11h50m41.7s +01d45m53s 3.6
+      Porrima      12h41m39.6s -01d26m58s 2.7
+      Spica        13h25m11.6s -11d09m41s 1.0
+      Heze         13h34m41.6s -00d35m45s 3.4
+      Minelauva    12h55m36.2s +03d23m51s 3.4
+      Vindemiatrix 13h02m10.6s +10d57m33s 2.8
+      """
+    virgo = """
+      Virgo: Zavijava, Porrima, Spica, Heze, Minelauva, Porrima
+      Virgo: Minelauva, Vindemiatrix
+      """
+    write_file("stars", stars)
+    write_file("figures", virgo)
+    page =
+      run_command("stars figures --lat 0 --lon 72 --time 1970-01-01T00:00:00Z --planets").stdout
+    expect page.contains(`<circle cx="-1487" cy="573" r="360.0" fill="#b8b8b8"/>`)
+    expect page.contains(`<circle cx="-1411" cy="249" r="21.4" fill="#f08c2e"/>`)
+    expect lettering_in(page) == """
+      <text x="0" y="-8678" font-size="230" fill="#444444">1970-01-01 00:00:00 UTC</text>
+      <text x="0" y="-8358" font-size="230" fill="#444444">0°N 72°E</text>
+      <text x="0" y="-8038" font-size="230" fill="#444444">Astronomical twilight, Moon 50% waning</text>
+      <text x="-753" y="648" font-size="210" fill="#8a4500">Moon</text>
+      <text x="-4179" y="1167" font-size="210" fill="#8a4500">Jupiter</text>
+      <text x="-1300" y="-225" font-size="210" fill="#8a4500">Uranus</text>
+      <line x1="-1411" y1="-174" x2="-1411" y2="228" stroke="#444444" stroke-width="10"/>
+      <text x="-5641" y="2363" font-size="210" fill="#8a4500">Neptune</text>
+      <text x="-2529" y="1335" font-size="190" fill="#444444">Spica</text>
+      <text x="-2298" y="363" font-size="220" fill="#3c62a0">Virgo</text>
+      """
+  })
+}
+
+test "a figure that's wrapped around others is named toward its own lines" with scenarios {
+  with_tool(() => {
+    stars = """
+      Procyon    07h39m18.1s +05d13m30s 0.4
+      Gomeisa    07h27m09.0s +08d17m22s 2.9
+      Tejat      06h22m57.6s +22d30m49s 2.9
+      Mebsuta    06h43m55.9s +25d07m52s 3.0
+      Castor     07h34m35.9s +31d53m18s 1.6
+      Pollux     07h45m18.9s +28d01m34s 1.1
+      Wasat      07h20m07.4s +21d58m56s 3.5
+      Alhena     06h37m42.7s +16d23m57s 1.9
+      Betelgeuse 05h55m10.3s +07d24m25s 0.5
+      Meissa     05h35m08.3s +09d56m03s 3.4
+      Bellatrix  05h25m07.9s +06d20m59s 1.6
+      Mintaka    05h32m00.4s -00d17m57s 2.2
+      Rigel      05h14m32.3s -08d12m06s 0.1
+      Saiph      05h47m45.4s -09d40m11s 2.1
+      Alnitak    05h40m45.5s -01d56m33s 1.8
+      Alnilam    05h36m12.8s -01d12m07s 1.7
+      Sirius     06h45m08.9s -16d42m58s -1.5
+      Capella    05h16m41.4s +45d59m53s 0.1
+      Aldebaran  04h35m55.2s +16d30m33s 0.9
+      """
+    stick_figures = """
+      Canis Minor: Procyon, Gomeisa
+      Gemini: Tejat, Mebsuta, Castor, Pollux, Wasat, Alhena
+      Orion: Betelgeuse, Meissa, Bellatrix, Mintaka, Rigel, Saiph, Alnitak, Betelgeuse
+      Orion: Alnitak, Alnilam, Mintaka
+      Winter Hexagon: Sirius, Procyon, Pollux, Capella, Aldebaran, Rigel, Sirius
+      """
+    write_file("stars", stars)
+    write_file("figures", stick_figures)
+    expect lettering_in(run_command("{at_time} 2027-01-07T21:00:00Z").stdout) == """
+      <text x="0" y="-8678" font-size="230" fill="#444444">2027-01-07 21:00:00 UTC</text>
+      <text x="0" y="-8358" font-size="230" fill="#444444">51.48°N 0.1°W</text>
+      <text x="-5502" y="6203" font-size="190" fill="#444444">Sirius</text>
+      <text x="-1471" y="5678" font-size="190" fill="#444444">Rigel</text>
+      <text x="-475" y="421" font-size="190" fill="#444444">Capella</text>
+      <text x="-6097" y="2923" font-size="190" fill="#444444">Procyon</text>
+      <text x="-3480" y="3766" font-size="190" fill="#444444">Betelgeuse</text>
+      <text x="14" y="3188" font-size="190" fill="#444444">Aldebaran</text>
+      <text x="-4781" y="708" font-size="190" fill="#444444">Pollux</text>
+      <text x="-4455" y="3096" font-size="220" fill="#3c62a0">Canis Minor</text>
+      <text x="-2748" y="1401" font-size="220" fill="#3c62a0">Gemini</text>
+      <text x="-3104" y="4744" font-size="220" fill="#3c62a0">Orion</text>
+      <text x="-1852" y="3015" font-size="220" fill="#3c62a0">Winter Hexagon</text>
+      """
   })
 }
 
