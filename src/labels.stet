@@ -3,10 +3,11 @@ import unicode
 import ./chart { Chart, Dot, Outline }
 import ./conditions
 import ./disc { Point }
-import ./layout { Area, Layout, Line }
+import ./layout { Area, Ink, Line }
 import ./magnitudes { Magnitude }
 import ./marks { Mark }
-import ./nearness { Letters, Round, Shapes }
+import ./nearness { Letters, Round }
+import ./page { Page, dot_round, mark_round }
 import ./parts
 import ./sky { Observer }
 import ./titles { Title }
@@ -58,9 +59,6 @@ pub const pointer_width = 10
 // The first-magnitude stars are named.
 const faintest_named: Magnitude = 1.5
 
-// Lettering may be printed under fainter dots than this, or a deep chart would have no room for it.
-const faintest_avoided: Magnitude = 4.5
-
 pub fn for_chart(chart: Chart) -> List<Label> {
   // Every chart has its whole caption, once.
   claim is_moved_whole(
@@ -74,55 +72,19 @@ pub fn for_chart(chart: Chart) -> List<Label> {
   // Each body that's drawn is named once, and no other is.
   claim are_names_of(result.filter(label => label.style is :body_name), chart.marks)
 
+  var page = Page.new(chart)
   cardinals = cardinal_points()
-  var page = Layout.new(), names = List<Label>()
-  for label in cardinals { page.ink(label.area()) }
-  empty_page = copy page
-
-  // A star's or a body's name could be taken for any of these.
-  var rounds = Shapes.new()
-  for mark in chart.marks {
-    page.ink(mark_round(mark).area())
-    rounds.add_round(mark_round(mark))
-  }
-
-  // Lettering that can't be left out falls back on this page, which has no stars or lines.
-  var bare_page = copy page
-  for dot in chart.dots {
-    if dot.star.magnitude > faintest_avoided { continue }
-    page.ink(dot_round(dot).area())
-    rounds.add_round(dot_round(dot))
-  }
-
-  // A figure's name could be taken for that of any of these.
-  var all_lines = Shapes.new()
-  for outline in chart.outlines {
-    for path in outline.paths { page.ink_path(path) }
-    all_lines.add_lines(outline.paths)
-  }
+  for letter in cardinals { page.add(letter) }
 
   // The caption chooses before the names, since it can't be left out.
-  caption = caption_for(chart, page, bare_page, empty_page)
-  for line in caption { ink_both(line, edit page, edit bare_page) }
+  caption = caption_for(chart, page)
+  for line in caption { page.add(line) }
 
-  body_names = name_bodies(chart.marks, edit rounds, caption, edit page, edit bare_page)
+  body_names = name_bodies(chart.marks, edit page)
 
-  // Stars choose next, from the brightest, since a figure's name has more places to go.
-  named = chart.dots.filter(dot => dot.star.magnitude <= faintest_named)
-  for dot in named.sorted_by(dot => dot.star.magnitude) {
-    name = Label { text: dot.star.name, style: :star_name, x: 0, y: 0 }
-    if place_beside(name, dot_round(dot), edit rounds, page) is some(placed) {
-      page.ink(placed.area())
-      names.push(placed)
-    }
-  }
-
-  for outline in chart.outlines {
-    if place_figure_name(outline, edit all_lines, page) is some(placed) {
-      page.ink(placed.area())
-      names.push(placed)
-    }
-  }
+  // Stars choose next, since a figure's name has more places to go.
+  star_names = name_stars(chart.dots, edit page)
+  names = star_names + name_figures(chart.outlines, edit page)
 
   proof styles_tell_apart(cardinals, caption, body_names, names)
   cardinals + caption + body_names + names
@@ -187,27 +149,32 @@ spec fn is_moved_whole(lines: [Label], usual: [Label]) -> Bool {
 }
 
 // With no clear place, it still has to get off a body, or to where the rim won't cut its title.
-fn caption_for(chart: Chart, page: Layout, bare_page: Layout, empty_page: Layout) -> List<Label> {
+fn caption_for(chart: Chart, page: Page) -> List<Label> {
   claim is_moved_whole(result, usual_caption(chart))
   claim has_title_first(result, chart.title)
 
   usual = usual_caption(chart)
-  if place_caption(usual, page) is some(lines) { return lines }
-  if chart.has_planets and place_caption(usual, bare_page) is some(lines) { return lines }
+  if place_caption(usual, page, :nothing) is some(lines) { return lines }
+  if chart.has_planets and place_caption(usual, page, :stars_and_lines) is some(lines) {
+    return lines
+  }
+
   if chart.title is none { return usual }
-  place_caption(usual, empty_page) else panic("a title that doesn't fit has been refused")
+  place_caption(usual, page, :bodies) else panic("a title that doesn't fit has been refused")
 }
 
 // Moves the caption's lines together to the nearest clear place, if there is one.
-fn place_caption(usual: [Label], page: Layout) -> List<Label>? {
+fn place_caption(usual: [Label], page: Page, may_cover: Ink) -> List<Label>? {
   claim if result is some(lines) { is_moved_whole(lines, usual) }
 
   areas = usual.map(line => line.area())
-  if areas.all(area => page.is_clear(area)) { return usual }
+  if areas.all(area => page.layout.is_clear(area, may_cover)) { return usual }
 
   moves = caption_moves().sorted_by(((across, down)) => across * across + down * down)
   (right, below) = try moves.first_where(((across, down)) => {
-    areas.all(area => page.is_clear(Area { ..area, x: area.x + across, y: area.y + down }))
+    areas.all(
+      area => page.layout.is_clear(Area { ..area, x: area.x + across, y: area.y + down }, may_cover)
+    )
   })
 
   usual.map(line => Label { ..line, x: line.x + right, y: line.y + below })
@@ -228,33 +195,46 @@ fn caption_moves() -> List<(Int, Int)> {
   moves
 }
 
-fn ink_both(label: Label, edit page: Layout, edit bare_page: Layout) {
-  page.ink(label.area())
-  bare_page.ink(label.area())
-  if label.pointer is some(pointer) {
-    page.ink_line(pointer)
-    bare_page.ink_line(pointer)
-  }
-}
-
-fn name_bodies(
-  drawn: [Mark],
-  edit rounds: Shapes,
-  caption: [Label],
-  edit page: Layout,
-  edit bare_page: Layout,
-) -> List<Label> {
+fn name_bodies(drawn: [Mark], edit page: Page) -> List<Label> {
   claim are_names_of(result, drawn)
 
-  var names = List<Label>(), lettering = caption.map(line => line.area())
+  var names = List<Label>()
   for mark in drawn {
     others = drawn.filter(other => other.body != mark.body)
-    name = place_body_name(mark, others, edit rounds, page, lettering)
-      else place_body_name(mark, others, edit rounds, bare_page, lettering)
+    name = place_body_name(mark, others, edit page, :nothing)
+      else place_body_name(mark, others, edit page, :stars_and_lines)
       else panic("nine bodies and their lettering can't fill the disc")
-    ink_both(name, edit page, edit bare_page)
-    lettering.push(name.area())
+    page.add(name)
     names.push(name)
+  }
+
+  names
+}
+
+// The brightest chooses first.
+fn name_stars(dots: [Dot], edit page: Page) -> List<Label> {
+  claim every name in result { name.style is :star_name }
+
+  var names = List<Label>()
+  named = dots.filter(dot => dot.star.magnitude <= faintest_named)
+  for dot in named.sorted_by(dot => dot.star.magnitude) {
+    name = Label { text: dot.star.name, style: :star_name, x: 0, y: 0 }
+    placed = place_beside(name, dot_round(dot), edit page, :nothing) else continue
+    page.add(placed)
+    names.push(placed)
+  }
+
+  names
+}
+
+fn name_figures(outlines: [Outline], edit page: Page) -> List<Label> {
+  claim every name in result { name.style is :figure_name }
+
+  var names = List<Label>()
+  for outline in outlines {
+    placed = place_figure_name(outline, edit page) else continue
+    page.add(placed)
+    names.push(placed)
   }
 
   names
@@ -263,24 +243,17 @@ fn name_bodies(
 // Beside the body if a place there will do. Otherwise it takes a clear place, if there is one,
 // whose pointer touches the fewest other bodies. Of those it takes the nearest, and one whose
 // pointer would strike through other lettering is a last resort.
-fn place_body_name(
-  mark: Mark,
-  others: [Mark],
-  edit rounds: Shapes,
-  page: Layout,
-  lettering: [Area],
-) -> Label? {
+fn place_body_name(mark: Mark, others: [Mark], edit page: Page, may_cover: Ink) -> Label? {
   claim if result is some(name) { name.style is :body_name and name.text == mark.body.title }
 
   name = Label { text: mark.body.title, style: :body_name, x: 0, y: 0 }
-  if place_beside(name, mark_round(mark), edit rounds, page) is some(placed) { return placed }
+  if place_beside(name, mark_round(mark), edit page, may_cover) is some(placed) { return placed }
 
   area = name.area()
-  clear =
-    grid_from(mark.center).map(((x, y)) => Area { ..area, x, y }).filter(at => page.is_clear(at))
+  clear = page.clear_among(grid_from(mark.center).map(((x, y)) => Area { ..area, x, y }), may_cover)
   choices = clear.flat_map(at => pointers_to(mark, at).map(line => (at, line)))
   (place, pointer) = try choices.min_by(((_, line)) => {
-    (touched_by(line, others), lettering.any(other => line.crosses(other)))
+    (touched_by(line, others), page.caption_and_names.any(other => line.crosses(other)))
   })
 
   Label { ..name, x: place.x, y: place.y, pointer }
@@ -323,45 +296,39 @@ fn pointer_from(x1: Int, y1: Int, mark: Mark) -> Line {
 }
 
 // If none of the usual places will do, the name makes do with less room, anywhere around its dot.
-fn place_beside(name: Label, dot: Round, edit rounds: Shapes, page: Layout) -> Label? {
+fn place_beside(name: Label, dot: Round, edit page: Page, may_cover: Ink) -> Label? {
   claim if result is some(placed) { placed.style == name.style and placed.text == name.text }
 
-  usual = places_beside(dot.area(), name.area(), usual_sides)
-  if first_place(name, usual, page, letters => rounds.has_nearer_round(dot, letters))
+  usual = page.clear_among(places_beside(dot.area(), name.area(), usual_sides), may_cover)
+  if first_place(name, usual, letters => page.rounds.has_nearer_round(dot, letters))
       is some(placed) {
     return placed
   }
 
   snug = Label { ..name, is_snug: true }
-  around = places_beside(dot.area(), snug.area(), all_sides)
-  first_place(snug, around, page, letters => rounds.has_nearer_round(dot, letters))
+  around = page.clear_among(places_beside(dot.area(), snug.area(), all_sides), may_cover)
+  first_place(snug, around, letters => page.rounds.has_nearer_round(dot, letters))
 }
 
 // By the largest of the figure's parts that has a place for it.
-fn place_figure_name(outline: Outline, edit all_lines: Shapes, page: Layout) -> Label? {
+fn place_figure_name(outline: Outline, edit page: Page) -> Label? {
   claim if result is some(placed) { placed.style is :figure_name }
 
   name = Label { text: outline.name, style: :figure_name, x: 0, y: 0 }
   area = name.area()
   places =
     parts.of(outline).flat_map(points => places_within(points, area) + places_along(points, area))
-  first_place(name, places, page, letters => all_lines.has_nearer_line(outline.paths, letters))
+  clear = page.clear_among(places, :nothing)
+  first_place(name, clear, letters => page.lines.has_nearer_line(outline.paths, letters))
 }
 
-// Moves a name to the first of these places that's clear, and where it won't be taken for
-// another's.
-fn first_place(
-  name: Label,
-  places: [Area],
-  page: Layout,
-  is_misread: fn(Letters) -> Bool,
-) -> Label? {
+// Moves a name to the first of these places where it won't be taken for another's.
+fn first_place(name: Label, places: [Area], is_misread: fn(Letters) -> Bool) -> Label? {
   claim if result is some(placed) { placed.style == name.style and placed.text == name.text }
 
-  clear = places.filter(at => page.is_clear(at))
-  if clear.is_empty() { return none }
+  if places.is_empty() { return none }
   letters = name.letters()
-  place = try clear.first_where(at => not is_misread(letters.moved(at.x - name.x, at.y - name.y)))
+  place = try places.first_where(at => not is_misread(letters.moved(at.x - name.x, at.y - name.y)))
   Label { ..name, x: place.x, y: place.y }
 }
 
@@ -404,7 +371,7 @@ fn arial_width(letter: Char) -> Int? {
 
 fn close_width(letter: Char) -> Int { arial_width(letter) else text_width("{letter}") }
 
-fn Label.area(self) -> Area {
+pub fn Label.area(self) -> Area {
   var width = text_width(@text) * @style.font_size / 100
   if @style is :title or @is_snug {
     slack = if @is_snug { 0 } else { title_slack }
@@ -458,9 +425,6 @@ fn Label.box(self, width: Int, top: Int, bottom: Int) -> Area {
     half_height: (bottom - top) * size / 200,
   }
 }
-
-fn dot_round(dot: Dot) -> Round { Round { center: dot.center, radius: F64(dot.radius) } }
-fn mark_round(mark: Mark) -> Round { Round { center: mark.center, radius: F64(mark.reach()) } }
 
 // In eighths of the way out: to the right and the left of the dot, then below and above, and then
 // at its corners.

@@ -3,6 +3,7 @@ import ./catalog { Star }
 import ./coordinates { Declination, RightAscension }
 import ./figures { Figure, Segment }
 import ./helpers { PlanetSecond, utc }
+import ./layout { Layout }
 
 fn lettering(latitude: sky.Latitude, longitude: sky.Longitude, faintest: Magnitude?) -> List<Text> {
   observer = Observer { latitude, longitude, time: utc("2027-01-07T21:00:00Z") }
@@ -319,9 +320,11 @@ test "the caption goes as far as it has to, from either usual place" {
   observer = Observer { latitude, longitude: 0.0, time: utc("2027-01-07T21:00:00Z") }
   usual = usual_caption(chart.new(observer, [], [], none))
   gap_y = each(-9000, 9000)
-  var page = Layout.new()
-  page.ink(Area { x: 0, y: -gap_y.sign() * 1000, half_width: 10_000, half_height: 9500 })
-  expect place_caption(usual, page) is some(lines) and lines.all(line => page.is_clear(line.area()))
+  var page = Page {}
+  wall = Area { x: 0, y: -gap_y.sign() * 1000, half_width: 10_000, half_height: 9500 }
+  page.layout.ink(wall, :stars_and_lines)
+  lines = place_caption(usual, page, :nothing) else panic("there's a gap")
+  expect lines.all(line => page.layout.is_clear(line.area()))
 }
 
 fn with_planets(observer: Observer, faintest: Magnitude? = none) -> Chart {
@@ -395,14 +398,17 @@ fn expect_no_pointer_through_lettering(drawn: Chart) {
 fn is_hemmed_in(name: Label, earlier: [Label], drawn: Chart) -> Bool {
   mark = drawn.marks.first_where(own => own.body.title == name.text) else panic("it's drawn")
   others = drawn.marks.filter(other => other.body != mark.body)
-  var page = Layout.new(), bare_page = Layout.new()
-  for label in cardinal_points() + earlier { ink_both(label, edit page, edit bare_page) }
-  for body in drawn.marks { page.ink(mark_round(body).area()) }
-  for dot in drawn.dots { page.ink(dot_round(dot).area()) }
-  for path in drawn.outlines.flat_map(outline => outline.paths) { page.ink_path(path) }
+  var page = Page {}
+  for label in cardinal_points() + earlier { page.add(label) }
+  for body in drawn.marks { page.layout.ink(mark_round(body).area(), :bodies) }
+  for dot in drawn.dots { page.layout.ink(dot_round(dot).area(), :stars_and_lines) }
+  for path in drawn.outlines.flat_map(outline => outline.paths) {
+    page.layout.ink_path(path, :stars_and_lines)
+  }
+
   area = name.area()
   grid_from(mark.center).all(((x, y)) => {
-    if not page.is_clear(Area { ..area, x, y }) { return true }
+    if not page.layout.is_clear(Area { ..area, x, y }) { return true }
     pointers_to(mark, Area { ..area, x, y }).all(pointer => {
       earlier.any(other => pointer.crosses(other.area()))
         or touched_by(pointer, others) > touched_by(name.pointer, others)
@@ -487,17 +493,17 @@ test "a body is named before a star that wants the same place" {
 
 test "with no room beside its body, a name takes the nearest clear place, however far that is" {
   mark = with_planets(helpers.march_evening()).marks[0]
-  var page = Layout.new(), rounds = Shapes.new()
-  page.ink(Area { x: 1000, y: 0, half_width: 9000, half_height: 10_000 })
-  name = place_body_name(mark, [], edit rounds, page, []) else panic("the far east is clear")
+  var page = Page {}
+  page.layout.ink(Area { x: 1000, y: 0, half_width: 9000, half_height: 10_000 }, :stars_and_lines)
+  name = place_body_name(mark, [], edit page, :nothing) else panic("the far east is clear")
 
   // The Moon is at (4477, 659). Its name is 640 wide, and the ink ends at -8000.
   expect (name.x, name.y) == (-8400, 700)
   expect name.pointer == Line { x1: -8400 + name.area().half_width, y1: 659, x2: 4163, y2: 659 }
 
   // It still goes there if no pointer could get around the lettering.
-  wall = Area { x: 0, y: 0, half_width: 100, half_height: 10_000 }
-  expect place_body_name(mark, [], edit rounds, page, [wall]) == name
+  page.caption_and_names.push(Area { x: 0, y: 0, half_width: 100, half_height: 10_000 })
+  expect place_body_name(mark, [], edit page, :nothing) == name
 }
 
 test "with no clear place anywhere, a body is still named, near it and clear of other lettering" (

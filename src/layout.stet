@@ -53,45 +53,50 @@ const cells_across = 2 * disc.radius / cell_size + 1
 // Labels keep inside the ticks on the rim.
 const usable_radius = disc.radius - 250
 
-pub type Layout { is_inked: List<Bool> }
+// What's printed in a place, from the easiest to read lettering over to the hardest.
+pub type Ink = nothing | stars_and_lines | bodies | lettering
+
+// Each cell has the hardest of the inks that are in it.
+pub type Layout { cells: List<Ink> }
 
 pub fn Layout.new() -> Layout {
-  Layout { is_inked: List.filled(cells_across * cells_across, false) }
+  Layout { cells: List.filled(cells_across * cells_across, Ink.nothing) }
 }
 
-pub fn Layout.ink(edit self, area: Area) {
+pub fn Layout.ink(edit self, area: Area, ink: Ink) {
   for row in cell_at(area.y - area.half_height)..=cell_at(area.y + area.half_height) {
     for column in cell_at(area.x - area.half_width)..=cell_at(area.x + area.half_width) {
-      @is_inked[row * cells_across + column] = true
+      edit cell = @cells[row * cells_across + column]
+      cell = if Int(ink) > Int(cell) { ink } else { cell }
     }
   }
 }
 
-pub fn Layout.ink_path(edit self, path: [Point]) {
+pub fn Layout.ink_path(edit self, path: [Point], ink: Ink) {
   for i in 1..path.size {
-    @ink_line(Line { x1: path[i - 1].x, y1: path[i - 1].y, x2: path[i].x, y2: path[i].y })
+    @ink_line(Line { x1: path[i - 1].x, y1: path[i - 1].y, x2: path[i].x, y2: path[i].y }, ink)
   }
 }
 
-pub fn Layout.ink_line(edit self, line: Line) {
+pub fn Layout.ink_line(edit self, line: Line, ink: Ink) {
   across = line.x2 - line.x1
   down = line.y2 - line.y1
   steps = max(across.abs(), down.abs()) / cell_size + 1
   for step in 0..=steps {
     x = line.x1 + across * step / steps
     y = line.y1 + down * step / steps
-    @ink(Area { x, y, half_width: 0, half_height: 0 })
+    @ink(Area { x, y, half_width: 0, half_height: 0 }, ink)
   }
 }
 
-// Whether the area is inside the rim, and has no ink in it.
-pub fn Layout.is_clear(self, area: Area) -> Bool {
+// Whether the area is inside the rim, and has no ink in it that's harder than `may_cover`.
+pub fn Layout.is_clear(self, area: Area, may_cover: Ink = :nothing) -> Bool {
   far_x = area.x.abs() + area.half_width
   far_y = area.y.abs() + area.half_height
   if F64(far_x).hypot(F64(far_y)) > F64(usable_radius) { return false }
   for row in cell_at(area.y - area.half_height)..=cell_at(area.y + area.half_height) {
     for column in cell_at(area.x - area.half_width)..=cell_at(area.x + area.half_width) {
-      if @is_inked[row * cells_across + column] { return false }
+      if Int(@cells[row * cells_across + column]) > Int(may_cover) { return false }
     }
   }
 
