@@ -49,9 +49,6 @@ const widest_title = 19_400
 // A title has at most this much more room than Arial needs, in case it's printed in a wider font.
 const title_slack = 1000
 
-// A caption or a body's name that has to move tries places this far apart, all over the disc.
-const grid_step = 100
-
 // A pointer goes this far into its body's mark, which is through a planet's ring to its dot.
 const pointer_depth = 60
 pub const pointer_width = 10
@@ -153,29 +150,27 @@ fn caption_for(chart: Chart, page: Page) -> List<Label> {
   claim is_moved_whole(result, usual_caption(chart))
   claim has_title_first(result, chart.title)
 
-  usual = usual_caption(chart)
-  if place_caption(usual, page, :nothing) is some(lines) { return lines }
-  if chart.has_planets and place_caption(usual, page, :stars_and_lines) is some(lines) {
+  if clear_caption(chart, page, :nothing) is some(lines) { return lines }
+  if chart.has_planets and clear_caption(chart, page, :stars_and_lines) is some(lines) {
     return lines
   }
 
-  if chart.title is none { return usual }
-  place_caption(usual, page, :bodies) else panic("a title that doesn't fit has been refused")
+  if chart.title is none { return usual_caption(chart) }
+  clear_caption(chart, page, :bodies) else panic("a title that doesn't fit has been refused")
 }
 
 // Moves the caption's lines together to the nearest clear place, if there is one.
-fn place_caption(usual: [Label], page: Page, may_cover: Ink) -> List<Label>? {
-  claim if result is some(lines) { is_moved_whole(lines, usual) }
+fn clear_caption(chart: Chart, page: Page, may_cover: Ink) -> List<Label>? {
+  claim if result is some(lines) { is_moved_whole(lines, usual_caption(chart)) }
 
+  usual = usual_caption(chart)
   areas = usual.map(line => line.area())
   if areas.all(area => page.layout.is_clear(area, may_cover)) { return usual }
 
-  moves = caption_moves().sorted_by(((across, down)) => across * across + down * down)
-  (right, below) = try moves.first_where(((across, down)) => {
-    areas.all(
-      area => page.layout.is_clear(Area { ..area, x: area.x + across, y: area.y + down }, may_cover)
-    )
-  })
+  (right, below) = try layout.moves_from(0, usual_y(chart.observer))
+    .first_where(((across, down)) => {
+      areas.all(area => page.layout.is_clear(area.moved(across, down), may_cover))
+    })
 
   usual.map(line => Label { ..line, x: line.x + right, y: line.y + below })
 }
@@ -183,16 +178,6 @@ fn place_caption(usual: [Label], page: Page, may_cover: Ink) -> List<Label>? {
 // Whether every chart has a place for this title inside the rim.
 pub fn has_room_for(title: Title) -> Bool {
   2 * Label { text: title.text(), style: :title, x: 0, y: 0 }.area().half_width <= widest_title
-}
-
-// These reach the whole disc, from either of the caption's usual places.
-fn caption_moves() -> List<(Int, Int)> {
-  var moves = List<(Int, Int)>()
-  for down in -2 * disc.radius..=2 * disc.radius by grid_step {
-    for across in -disc.radius..=disc.radius by grid_step { moves.push((across, down)) }
-  }
-
-  moves
 }
 
 fn name_bodies(drawn: [Mark], edit page: Page) -> List<Label> {
@@ -246,11 +231,12 @@ fn name_figures(outlines: [Outline], edit page: Page) -> List<Label> {
 fn place_body_name(mark: Mark, others: [Mark], edit page: Page, may_cover: Ink) -> Label? {
   claim if result is some(name) { name.style is :body_name and name.text == mark.body.title }
 
-  name = Label { text: mark.body.title, style: :body_name, x: 0, y: 0 }
+  name = Label { text: mark.body.title, style: :body_name, x: mark.center.x, y: mark.center.y }
   if place_beside(name, mark_round(mark), edit page, may_cover) is some(placed) { return placed }
 
   area = name.area()
-  clear = page.clear_among(grid_from(mark.center).map(((x, y)) => Area { ..area, x, y }), may_cover)
+  places = layout.moves_from(name.x, name.y).map(((across, down)) => area.moved(across, down))
+  clear = page.clear_among(places, may_cover)
   choices = clear.flat_map(at => pointers_to(mark, at).map(line => (at, line)))
   (place, pointer) = try choices.min_by(((_, line)) => {
     (touched_by(line, others), page.caption_and_names.any(other => line.crosses(other)))
@@ -265,16 +251,6 @@ fn touched_by(pointer: Line?, drawn: [Mark]) -> Int {
   drawn.count(mark => {
     line.distance_to(mark.center.x, mark.center.y) <= F64(mark.reach() + pointer_width / 2)
   })
-}
-
-// Places all over the disc, from the nearest to this point.
-fn grid_from(point: Point) -> List<(Int, Int)> {
-  var places = List<(Int, Int)>()
-  for y in -disc.radius..=disc.radius by grid_step {
-    for x in -disc.radius..=disc.radius by grid_step { places.push((x, y)) }
-  }
-
-  places.sorted_by(((x, y)) => (x - point.x).pow(2) + (y - point.y).pow(2))
 }
 
 // From the nearest point of a name's area, which is clear of the mark. A name that's above or below
@@ -516,9 +492,7 @@ fn usual_caption(chart: Chart) -> List<Label> {
   if chart.title is some(title) { lines.insert(0, title.text()) }
   if chart.has_planets { lines.push(conditions.text(chart.observer)) }
 
-  // It goes below the visible pole, since the stars there climb higher later, and those that skim
-  // the opposite horizon never do.
-  y = if chart.observer.latitude >= 0.0 { -caption_distance } else { caption_distance }
+  y = usual_y(chart.observer)
   var top = y - caption_spacing / 2
 
   // The caption grows toward the zenith, and not into the S.
@@ -530,6 +504,12 @@ fn usual_caption(chart: Chart) -> List<Label> {
     x: 0,
     y: top + i * caption_spacing,
   })
+}
+
+// The caption goes below the visible pole, since the stars there climb higher later, and those that
+// skim the opposite horizon never do.
+fn usual_y(observer: Observer) -> Int {
+  if observer.latitude >= 0.0 { -caption_distance } else { caption_distance }
 }
 
 pub fn site_text(observer: Observer) -> Text {

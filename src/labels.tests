@@ -318,12 +318,12 @@ test "the longest caption is inside the rim, even if it has no clear place" {
 test "the caption goes as far as it has to, from either usual place" {
   latitude = each(-90.0, 90.0)
   observer = Observer { latitude, longitude: 0.0, time: utc("2027-01-07T21:00:00Z") }
-  usual = usual_caption(chart.new(observer, [], [], none))
   gap_y = each(-9000, 9000)
   var page = Page {}
   wall = Area { x: 0, y: -gap_y.sign() * 1000, half_width: 10_000, half_height: 9500 }
   page.layout.ink(wall, :stars_and_lines)
-  lines = place_caption(usual, page, :nothing) else panic("there's a gap")
+  lines =
+    clear_caption(chart.new(observer, [], [], none), page, :nothing) else panic("there's a gap")
   expect lines.all(line => page.layout.is_clear(line.area()))
 }
 
@@ -406,10 +406,11 @@ fn is_hemmed_in(name: Label, earlier: [Label], drawn: Chart) -> Bool {
     page.layout.ink_path(path, :stars_and_lines)
   }
 
-  area = name.area()
-  grid_from(mark.center).all(((x, y)) => {
-    if not page.layout.is_clear(Area { ..area, x, y }) { return true }
-    pointers_to(mark, Area { ..area, x, y }).all(pointer => {
+  centered = Area { ..name.area(), x: mark.center.x, y: mark.center.y }
+  layout.moves_from(centered.x, centered.y).all(((across, down)) => {
+    place = centered.moved(across, down)
+    if not page.layout.is_clear(place) { return true }
+    pointers_to(mark, place).all(pointer => {
       earlier.any(other => pointer.crosses(other.area()))
         or touched_by(pointer, others) > touched_by(name.pointer, others)
     })

@@ -4,6 +4,10 @@ import ./disc { Point }
 pub data Area { x: Int, y: Int, half_width: Size, half_height: Size }
 pub data Line { x1: Int, y1: Int, x2: Int, y2: Int }
 
+pub fn Area.moved(self, across: Int, down: Int) -> Area {
+  Area { ..self, x: @x + across, y: @y + down }
+}
+
 // This is 0 for a point inside the area.
 pub fn Area.distance_to(self, x: Int, y: Int) -> F64 {
   length(max((x - @x).abs() - @half_width, 0), max((y - @y).abs() - @half_height, 0))
@@ -101,6 +105,20 @@ pub fn Layout.is_clear(self, area: Area, may_cover: Ink = :nothing) -> Bool {
   }
 
   true
+}
+
+// A caption or a body's name that has to move tries places this far apart, all over the disc.
+const grid_step = 100
+
+// The moves from a point to each of those places, from the shortest.
+pub fn moves_from(x: Int, y: Int) -> List<(Int, Int)> {
+  var moves = List<(Int, Int)>()
+  for to_y in -disc.radius..=disc.radius by grid_step {
+    for to_x in -disc.radius..=disc.radius by grid_step { moves.push((to_x - x, to_y - y)) }
+  }
+
+  moves.sort_by_int(((across, down)) => across * across + down * down)
+  moves
 }
 
 // A dot on the rim may reach past the edge of the grid, and is clipped there, as it is on the page.

@@ -28,3 +28,9 @@ test "an area may cover an ink and the easier ones, whichever was printed first"
 
   expect Ink.all.filter(ink => layout.is_clear(square(0, 0), ink)) == [:bodies, :lettering]
 }
+
+test "the moves from a point go to each place on the grid, from the nearest" {
+  moves = moves_from(130, -9990)
+  expect moves[..3] == [(-30, -10), (70, -10), (-30, 90)]
+  expect moves.size == 201 * 201 and moves.last() == (-10_130, 19_990)
+}

@@ -38,11 +38,8 @@ fn each_step(paths: [List<Point>], visit: fn(Shape)) {
 // `least`, and is inside `most`. Both have the same x.
 pub data Letters { least: Area, most: Area }
 
-pub fn Letters.moved(self, x: Int, y: Int) -> Letters {
-  Letters {
-    least: Area { ..@least, x: @least.x + x, y: @least.y + y },
-    most: Area { ..@most, x: @most.x + x, y: @most.y + y },
-  }
+pub fn Letters.moved(self, across: Int, down: Int) -> Letters {
+  Letters { least: @least.moved(across, down), most: @most.moved(across, down) }
 }
 
 // Shapes are kept by the square of the disc that they're in, so a search only tries those nearby.
