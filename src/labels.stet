@@ -1,8 +1,8 @@
 // The lettering on a chart. Like everything else, it's inside the horizon.
-import unicode
 import ./chart { Chart, Dot, Outline }
 import ./conditions
 import ./disc { Point }
+import ./font { Extent }
 import ./layout { Area, Ink, Line }
 import ./magnitudes { Magnitude }
 import ./marks { Mark }
@@ -21,15 +21,23 @@ pub table Style | font_size: Int {
   star_name     | 190
 }
 
+// The most room that a label has beyond what Arial needs, in case it's printed in a wider font. A
+// title has less than other lettering, or a long one would drive the caption far from its place, or
+// be refused though it fits.
+pub table Room | max_spare: Int? {
+  ample        | none
+  modest       | 1000
+  snug         | 0
+}
+
 // x and y are the middle of the text. A name that isn't beside its body has a pointer to it.
-// A snug one has only the room that Arial needs, with none to spare for a wider font.
 pub data Label {
   text: Text,
   style: Style,
   x: Int,
   y: Int,
   pointer: Line? = none,
-  is_snug: Bool = false,
+  room: Room = :ample,
 }
 
 table Cardinal | letter: Str | azimuth: F64 {
@@ -45,9 +53,6 @@ const caption_spacing = 320
 
 // This much fits inside the rim's ticks, just above or below the E and the W.
 const widest_title = 19_400
-
-// A title has at most this much more room than Arial needs, in case it's printed in a wider font.
-const title_slack = 1000
 
 // A pointer goes this far into its body's mark, which is through a planet's ring to its dot.
 const pointer_depth = 60
@@ -177,8 +182,14 @@ fn clear_caption(chart: Chart, page: Page, may_cover: Ink) -> List<Label>? {
 
 // Whether every chart has a place for this title inside the rim.
 pub fn has_room_for(title: Title) -> Bool {
-  2 * Label { text: title.text(), style: :title, x: 0, y: 0 }.area().half_width <= widest_title
+  2 * title_line(title).area().half_width <= widest_title
 }
+
+fn title_line(title: Title) -> Label {
+  Label { text: title.text(), style: :title, x: 0, y: 0, room: :modest }
+}
+
+fn caption_line(text: Str) -> Label { Label { text, style: :caption, x: 0, y: 0 } }
 
 fn name_bodies(drawn: [Mark], edit page: Page) -> List<Label> {
   claim are_names_of(result, drawn)
@@ -281,7 +292,7 @@ fn place_beside(name: Label, dot: Round, edit page: Page, may_cover: Ink) -> Lab
     return placed
   }
 
-  snug = Label { ..name, is_snug: true }
+  snug = Label { ..name, room: :snug }
   around = page.clear_among(places_beside(dot.area(), snug.area(), all_sides), may_cover)
   first_place(snug, around, letters => page.rounds.has_nearer_round(dot, letters))
 }
@@ -308,97 +319,29 @@ fn first_place(name: Label, places: [Area], is_misread: fn(Letters) -> Bool) -> 
   Label { ..name, x: place.x, y: place.y }
 }
 
-// In Helvetica and Arial, a capital is up to 80 hundredths of the font's size wide, and any other
-// letter up to 60. These are the exceptions, which reach 106 and 80.
-const widest_letters = Set.of("%@MWmÆæŒœŴ¼½¾ΉΎΜΨЂЉЊЋЖМШЩЫЮфшщљњ—…".char_list())
-const wide_letters = Set.of("&wßøďŉŵ¿©®πσφψωώжмъыю".char_list())
-
-// No less than the text's printed width, in hundredths of the font's size.
-fn text_width(text: Str) -> Int {
-  var width = unicode.display_width(text) * 60
-  for letter in text.chars {
-    if widest_letters.has(letter) {
-      width += 46
-    } else if unicode.is_upper(letter) or wide_letters.has(letter) {
-      width += 20
-    }
-  }
-
-  width
-}
-
-// `text_width` is about a third too much for ordinary words. Over a long title, that would drive
-// the caption far from its place, or refuse a title that fits. So these are Arial's own widths.
-const arial_widths: List<(Int, Text)> = [
-  (24, "ijl'’"),
-  (28, " ftI,.:/"),
-  (34, "r-()"),
-  (50, "cksvxyzJ"),
-  (56, "abdeghnopquL0123456789"),
-  (62, "FTZ"),
-  (68, "ABEKPSVXY"),
-  (74, "wCDHNRU"),
-  (84, "mM"),
-]
-
-fn arial_width(letter: Char) -> Int? {
-  arial_widths.first_where(((_, letters)) => letters.chars.has(letter))?.0
-}
-
-fn close_width(letter: Char) -> Int { arial_width(letter) else text_width("{letter}") }
-
+// The part of the page that the label takes up.
 pub fn Label.area(self) -> Area {
-  var width = text_width(@text) * @style.font_size / 100
-  if @style is :title or @is_snug {
-    slack = if @is_snug { 0 } else { title_slack }
-    width = min(width, @text.char_list().sum(close_width) * @style.font_size / 100 + slack)
+  size = @style.font_size
+  var width = font.roomy_width(@text) * size / 100
+  if @room.max_spare is some(spare) {
+    width = min(width, font.max_arial_width(@text) * size / 100 + spare)
   }
 
-  Area { x: @x, y: @y, half_width: width / 2 + 20, half_height: @style.font_size * 6 / 10 }
+  Area { x: @x, y: @y, half_width: width / 2 + 20, half_height: size * 6 / 10 }
 }
-
-// No more than the letter's printed width. The table's widths are rounded up by less than 2, except
-// the apostrophe's, and no letter is under a third of its guess.
-fn least_width(letter: Char) -> Int {
-  if letter != '\'' and arial_width(letter) is some(width) { return width - 2 }
-  text_width("{letter}") / 3
-}
-
-// In hundredths of the font's size, from the middle of a label.
-const accent_top = -60
-const capital_top = -36
-const small_letter_top = -16
-pub const baseline = 36
-const tail_bottom = 57
-
-// A letter's width includes up to this much white on either side.
-const side_bearing = 8
-
-const tailed_letters = ascii_set("gjpqyQ,;()[]\{}|@_")
 
 // Nearness is measured from a name's letters, which don't fill its area.
 fn Label.letters(self) -> Letters {
-  is_ascii = @text.bytes.is_ascii()
-  has_tail = not is_ascii or @text.bytes.find_in(tailed_letters) is not none
-  chars = @text.char_list()
-  top = if is_ascii { capital_top } else { accent_top }
-  bottom = if has_tail { tail_bottom } else { baseline }
-
-  // The most is a hundredth larger all around, which is more than rounding takes off it.
-  Letters {
-    least: @box(max(chars.sum(least_width) - 2 * side_bearing, 0), small_letter_top, baseline),
-    most: @box(chars.sum(close_width) + 2, top - 1, bottom + 1),
-  }
+  Letters { least: @box(font.min_extent(@text)), most: @box(font.max_extent(@text)) }
 }
 
-// These are in hundredths of the font's size.
-fn Label.box(self, width: Int, top: Int, bottom: Int) -> Area {
+fn Label.box(self, extent: Extent) -> Area {
   size = @style.font_size
   Area {
     x: @x,
-    y: @y + (bottom + top) * size / 200,
-    half_width: width * size / 200,
-    half_height: (bottom - top) * size / 200,
+    y: @y + (extent.bottom + extent.top) * size / 200,
+    half_width: extent.width * size / 200,
+    half_height: (extent.bottom - extent.top) * size / 200,
   }
 }
 
@@ -488,9 +431,9 @@ fn usual_caption(chart: Chart) -> List<Label> {
   var place = site_text(chart.observer)
   if chart.faintest is some(limit) { place.add(", to magnitude {limit}") }
 
-  var lines: List<Text> = [time_text(chart.observer.time), place]
-  if chart.title is some(title) { lines.insert(0, title.text()) }
-  if chart.has_planets { lines.push(conditions.text(chart.observer)) }
+  var lines: List<Label> = [caption_line(time_text(chart.observer.time)), caption_line(place)]
+  if chart.title is some(title) { lines.insert(0, title_line(title)) }
+  if chart.has_planets { lines.push(caption_line(conditions.text(chart.observer))) }
 
   y = usual_y(chart.observer)
   var top = y - caption_spacing / 2
@@ -498,12 +441,7 @@ fn usual_caption(chart: Chart) -> List<Label> {
   // The caption grows toward the zenith, and not into the S.
   if y > 0 { top -= (lines.size - 2) * caption_spacing }
 
-  List.filled_by(lines.size, i => Label {
-    text: lines[i],
-    style: if i == 0 and chart.title is not none { :title } else { :caption },
-    x: 0,
-    y: top + i * caption_spacing,
-  })
+  List.filled_by(lines.size, i => Label { ..lines[i], y: top + i * caption_spacing })
 }
 
 // The caption goes below the visible pole, since the stars there climb higher later, and those that

@@ -121,10 +121,10 @@ test "a name in capitals doesn't run into its own dot" {
 // The other tests show that a label's area is clear. This one shows that its text fits in there.
 test "a label's area is as wide as its text is printed, whatever its letters are" {
   style = each(Style.all)
-  is_snug = each(false, true)
+  room = each(Room.all)
   for (width, letters) in arial.widths {
     for letter in letters.chars {
-      label = Label { text: "{letter}".repeat(100), style, x: 0, y: 0, is_snug }
+      label = Label { text: "{letter}".repeat(100), style, x: 0, y: 0, room }
       expect 2 * label.area().half_width >= width * style.font_size
     }
   }
@@ -532,14 +532,16 @@ fn titled(drawn: Chart, text: Str) -> Chart { Chart { ..drawn, title: helpers.ti
 test "by the N, a title goes where the time was, and the other lines go one lower" {
   plain = chart.new(helpers.march_evening(), [], [], none, has_planets: each(false, true))
   lines = caption_of(titled(plain, "Open evening"))
-  expect lines[0] == Label { ..caption_of(plain)[0], text: "Open evening", style: :title }
+  expect lines[0]
+    == Label { ..caption_of(plain)[0], text: "Open evening", style: :title, room: :modest }
   expect lines[1..] == caption_of(plain).map(line => Label { ..line, y: line.y + 320 })
 }
 
 test "by the S, a title goes above the time, and the other lines stay where they were" {
   plain = chart.new(helpers.conjunction(), [], [], none, has_planets: each(false, true))
   lines = caption_of(titled(plain, "Open evening"))
-  expect lines[0] == Label { ..lines[1], text: "Open evening", style: :title, y: lines[1].y - 320 }
+  expect lines[0]
+    == Label { ..lines[1], text: "Open evening", style: :title, room: :modest, y: lines[1].y - 320 }
   expect lines[1..] == caption_of(plain)
 }
 
@@ -561,18 +563,6 @@ test "a name keeps clear of a title that reaches past the other lines" {
   expect names.all(name => name.text == "Spot") and caption_of(drawn) == usual_caption(drawn)
   expect overlap(names[0].area(), caption_of(drawn)[0].area())
   expect_all_lettering_clear(drawn)
-}
-
-test "a title is never measured as narrower than it's printed" {
-  for (width, letters) in arial.widths {
-    expect letters.chars.all(letter => close_width(letter) >= width)
-  }
-}
-
-test "a name's least width is never more than it's printed" {
-  for (width, letters) in arial.widths {
-    expect letters.chars.all(letter => least_width(letter) <= width)
-  }
 }
 
 const long_title = "Royal Astronomical Society of Canada, Kitchener-Waterloo Centre: Perseid watch "

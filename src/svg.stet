@@ -8,6 +8,7 @@ import ./chart { Chart, Dot, Outline }
 import ./coordinates
 import ./diameter { Diameter }
 import ./disc { Point, radius }
+import ./font
 import ./labels { Label, Style }
 import ./layout { Line }
 import ./marks { Mark }
@@ -121,7 +122,7 @@ fn label_markup(label: Label) -> Html {
 
   // Not every printer knows dominant-baseline, so this centers the capitals by their usual height.
   size = label.style.font_size
-  baseline = label.y + size * labels.baseline / 100
+  baseline = label.y + size * font.baseline / 100
 
   // A viewer doesn't go by the letters, and would order a Hebrew line's words from the left.
   element: Html = if runs_from_the_right(label.text) {
