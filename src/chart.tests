@@ -1,6 +1,7 @@
 import ./coordinates { Declination, RightAscension }
 import ./helpers { utc }
 import ./sky { Latitude, Longitude }
+import ./skies { chart_of, sample_chart, sample_stars }
 
 const star_list = """
   Sirius  06h45m08.9s  -16d42m58s  -1.5
@@ -18,8 +19,7 @@ const figure_list = """
 
 fn midnight_in_london(faintest: Magnitude?) -> Chart {
   observer = Observer { latitude: 51.5, longitude: 0.0, time: utc("2027-01-01T00:00:00Z") }
-  list = catalog.parse(star_list)
-  new(observer, list.stars, figures.parse(figure_list, list), faintest)
+  chart_of(observer, star_list, figure_list, faintest)
 }
 
 fn Chart.star_names(self) -> List<Text> { @dots.map(dot => dot.star.name) }
@@ -81,17 +81,12 @@ test "the pair of stars that's nearest to opposite is cut on the rim" {
   expect F64(cut.x).hypot(F64(cut.y)) > 9999.0
 }
 
-const sample_stars: Str = embed "../samples/stars.txt"
-const sample_figures: Str = embed "../samples/figures.txt"
-
 test "the two poles share the sample sky between them" {
-  list = catalog.parse(sample_stars)
-  stick_figures = figures.parse(sample_figures, list)
   time = utc("2027-01-07T21:00:00Z")
-  north = new(Observer { latitude: 90.0, longitude: 0.0, time }, list.stars, stick_figures, none)
-  south = new(Observer { latitude: -90.0, longitude: 0.0, time }, list.stars, stick_figures, none)
+  north = sample_chart(Observer { latitude: 90.0, longitude: 0.0, time })
+  south = sample_chart(Observer { latitude: -90.0, longitude: 0.0, time })
   expect (north.star_names() + south.star_names()).sorted()
-    == list.stars.map(star => star.name).sorted()
+    == catalog.parse(sample_stars).stars.map(star => star.name).sorted()
   in_both = north.outlines.filter(a => south.outlines.any(b => a.name == b.name))
   expect in_both.map(outline => outline.name) == ["Aquila", "Ophiuchus", "Orion", "Virgo"]
 }

@@ -1,7 +1,7 @@
 // Helpers that several modules' tests share.
 import time
 import ./entries { Mistake }
-import ./sky { Observer }
+import ./sky { Latitude, Longitude, Observer }
 import ./titles { Title }
 
 pub fn utc(text: Str) -> Moment { time.parse(text) else panic("a test's time is valid") }
@@ -16,6 +16,12 @@ pub fn mistake_from(parse: fn() fails Mistake) -> Text {
 
 pub fn london(time: Str) -> Observer {
   Observer { latitude: 51.48, longitude: -0.1, time: utc(time) }
+}
+
+// From here at J2000, altitude is declination. Sidereal time is then 18h41m50.5s, so that right
+// ascension is due south.
+pub fn north_pole() -> Observer {
+  Observer { latitude: 90.0, longitude: 0.0, time: utc("2000-01-01T12:00:00Z") }
 }
 
 // The Moon is 41% lit, and Mars is near Jupiter.
@@ -36,3 +42,7 @@ pub fn eclipse() -> Observer {
 
 // In Unix time, from the start of 1900 to the end of 2050.
 pub type PlanetSecond = Int where -2_208_988_800 <= it < 2_556_144_000
+
+pub fn observer_at(latitude: Latitude, longitude: Longitude, second: Int) -> Observer {
+  Observer { latitude, longitude, time: Moment.from_seconds(second) }
+}

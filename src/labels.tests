@@ -2,12 +2,20 @@ import ./arial
 import ./catalog { Star }
 import ./coordinates { Declination, RightAscension }
 import ./figures { Figure, Segment }
-import ./helpers { PlanetSecond, utc }
+import ./helpers { PlanetSecond, london, north_pole, observer_at, utc }
 import ./layout { Layout }
+import ./skies {
+  chart_of, crowded, dot_at, sample_chart, sample_chart_with_planets, sample_figures, sample_stars,
+  titled,
+}
+
+fn january_evening(latitude: sky.Latitude, longitude: sky.Longitude) -> Observer {
+  Observer { latitude, longitude, time: utc("2027-01-07T21:00:00Z") }
+}
 
 fn lettering(latitude: sky.Latitude, longitude: sky.Longitude, faintest: Magnitude?) -> List<Text> {
-  observer = Observer { latitude, longitude, time: utc("2027-01-07T21:00:00Z") }
-  for_chart(chart.new(observer, [], [], faintest)).map(label => "{label.x},{label.y} {label.text}")
+  drawn = chart_of(january_evening(latitude, longitude), faintest: faintest)
+  for_chart(drawn).map(label => "{label.x},{label.y} {label.text}")
 }
 
 test "an empty sky has its cardinal points and a caption" {
@@ -27,14 +35,14 @@ test "a southern chart has its caption in the south, with any faintest magnitude
 }
 
 test "with the planets, the caption has a third line, and grows toward the zenith" {
-  north = chart.new(helpers.march_evening(), [], [], none, has_planets: true)
+  north = chart_of(helpers.march_evening(), has_planets: true)
   expect caption_of(north).map(line => "{line.x},{line.y} {line.text}") == [
     "0,-8760 2027-03-14 21:00:00 UTC",
     "0,-8440 51.48°N 0.1°W",
     "0,-8120 Night, Moon 41% waxing",
   ]
 
-  south = chart.new(helpers.conjunction(), [], [], none, has_planets: true)
+  south = chart_of(helpers.conjunction(), has_planets: true)
   expect caption_of(south).map(line => "{line.x},{line.y} {line.text}") == [
     "0,8120 2020-12-21 10:00:00 UTC",
     "0,8440 33.87°S 151.21°E",
@@ -42,17 +50,8 @@ test "with the planets, the caption has a third line, and grows toward the zenit
   ]
 }
 
-const sample_stars: Str = embed "../samples/stars.txt"
-const sample_figures: Str = embed "../samples/figures.txt"
-
-fn sample_chart(latitude: sky.Latitude, longitude: sky.Longitude) -> Chart {
-  list = catalog.parse(sample_stars)
-  observer = Observer { latitude, longitude, time: utc("2027-01-07T21:00:00Z") }
-  chart.new(observer, list.stars, figures.parse(sample_figures, list), none)
-}
-
 test "the figures and the brightest stars that are up are named" {
-  names = for_chart(sample_chart(51.48, 0.0)).map(label => label.text)
+  names = for_chart(sample_chart(january_evening(51.48, 0.0))).map(label => label.text)
   expect ["Orion", "Ursa Major", "Sirius", "Capella"].all(name => names.has(name))
   expect not ["Scorpius", "Antares", "Bellatrix"].any(name => names.has(name))
 }
@@ -67,7 +66,8 @@ fn is_inside_rim(area: Area) -> Bool {
 }
 
 test "no label crosses the rim or another label" {
-  drawn = sample_chart(each(-90.0, -33.9, 0.0, 51.48), each(-180.0, -60.0, 0.0, 90.0))
+  drawn =
+    sample_chart(january_evening(each(-90.0, -33.9, 0.0, 51.48), each(-180.0, -60.0, 0.0, 90.0)))
   areas = for_chart(drawn).map(label => label.area())
   for i, area in areas {
     expect is_inside_rim(area)
@@ -80,7 +80,7 @@ fn spot(x: Int, y: Int, radius: Size) -> Area {
 }
 
 test "no name covers a line, or a dot of magnitude 4.5 or brighter" {
-  drawn = sample_chart(each(-33.9, 51.48), each(-60.0, 90.0))
+  drawn = sample_chart(january_evening(each(-33.9, 51.48), each(-60.0, 90.0)))
   points = drawn.outlines.flat_map(outline => outline.paths.flat_map(path => path))
   inked = points.map(point => spot(point.x, point.y, 0)) + drawn.bright_spots()
   for label in for_chart(drawn).filter(label => label.style is :star_name | :figure_name) {
@@ -90,25 +90,22 @@ test "no name covers a line, or a dot of magnitude 4.5 or brighter" {
 }
 
 test "a star of magnitude 1.5 is named beside its own dot, and a fainter one isn't named" {
-  list = catalog.parse("Bright 03h00m00.0s +40d00m00s 1.5\nFaint 15h00m00.0s +40d00m00s 1.6")
-  observer = Observer { latitude: 90.0, longitude: 0.0, time: utc("2027-01-07T21:00:00Z") }
-  drawn = chart.new(observer, list.stars, [], none)
+  star_list = "Bright 03h00m00.0s +40d00m00s 1.5\nFaint 15h00m00.0s +40d00m00s 1.6"
+  drawn = chart_of(january_evening(90.0, 0.0), star_list)
   names = for_chart(drawn).filter(label => label.style is :star_name)
   expect names.map(label => label.text) == ["Bright"]
   expect overlap(names[0].area(), spot(drawn.dots[0].center.x, drawn.dots[0].center.y, 150))
 }
 
 test "a name that's too long for the chart is left out, but its star isn't" {
-  list = catalog.parse("{"x".repeat(500)} 00h00m00.0s +80d00m00s 0")
-  observer = Observer { latitude: 90.0, longitude: 0.0, time: utc("2027-01-07T21:00:00Z") }
-  drawn = chart.new(observer, list.stars, [], none)
+  star_list = "{"x".repeat(500)} 00h00m00.0s +80d00m00s 0"
+  drawn = chart_of(january_evening(90.0, 0.0), star_list)
   expect drawn.dots.size == 1 and not for_chart(drawn).any(label => label.style is :star_name)
 }
 
 test "a name in capitals doesn't run into its own dot" {
-  list = catalog.parse("PROCYON 07h39m18.1s +45d13m30s 0.4")
-  observer = Observer { latitude: 90.0, longitude: 0.0, time: utc("2027-01-07T21:00:00Z") }
-  drawn = chart.new(observer, list.stars, [], none)
+  star_list = "PROCYON 07h39m18.1s +45d13m30s 0.4"
+  drawn = chart_of(january_evening(90.0, 0.0), star_list)
   dot = drawn.dots[0]
   name = for_chart(drawn).filter(label => label.style is :star_name)[0]
 
@@ -172,9 +169,7 @@ const capella = """
 test "the caption is clear of Capella and its lines, on a July evening in London" {
   (star_list, figure_list) =
     each((sample_stars, sample_figures), (capella, "Auriga: Capella, Menkalinan"))
-  list = catalog.parse(star_list)
-  observer = Observer { latitude: 51.48, longitude: -0.1, time: utc("2027-07-15T21:00:00Z") }
-  drawn = chart.new(observer, list.stars, figures.parse(figure_list, list), none)
+  drawn = chart_of(london("2027-07-15T21:00:00Z"), star_list, figure_list)
   lines = caption_of(drawn)
   expect lines.map(line => line.text) == ["2027-07-15 21:00:00 UTC", "51.48°N 0.1°W"]
   expect not lines.any(line => is_struck(line, drawn))
@@ -211,9 +206,7 @@ test "with the samples, the caption and the names are clear at any site and time
   seconds: Seconds,
   faintest: Magnitude?,
 ) {
-  list = catalog.parse(sample_stars)
-  observer = Observer { latitude, longitude, time: Moment.from_seconds(seconds) }
-  drawn = chart.new(observer, list.stars, figures.parse(sample_figures, list), faintest)
+  drawn = sample_chart(observer_at(latitude, longitude, seconds), faintest)
   expect_whole_caption_inside_rim(drawn)
   expect_all_lettering_clear(drawn)
 }
@@ -221,15 +214,6 @@ test "with the samples, the caption and the names are clear at any site and time
 // From the north pole at J2000, these are around the caption's usual place.
 type NorthernHour = RightAscension where 200_000 <= it <= 280_000
 type LowDeclination = Declination where 0 <= it <= 60_000
-
-fn from_the_pole(
-  stars: [Star],
-  stick_figures: [Figure] = [],
-  faintest: Magnitude? = none,
-) -> Chart {
-  observer = Observer { latitude: 90.0, longitude: 0.0, time: utc("2000-01-01T12:00:00Z") }
-  chart.new(observer, stars, stick_figures, faintest)
-}
 
 test "the caption and the names are clear of any stars and lines that are near its usual place" (
   rows: List<(NorthernHour, LowDeclination, Magnitude)>,
@@ -246,7 +230,7 @@ test "the caption and the names are clear of any stars and lines that are near i
     post.segments.push(Segment { start: stars[i - 1], end: stars[i] })
   }
 
-  drawn = from_the_pole(stars, [post])
+  drawn = chart.new(north_pole(), stars, [post], none)
   expect_whole_caption_inside_rim(drawn)
   expect_all_lettering_clear(drawn)
 }
@@ -257,22 +241,22 @@ fn caption_places(drawn: Chart) -> List<(Int, Int)> {
 
 const usual_places: List<(Int, Int)> = [(0, -8760), (0, -8440)]
 
-// This is drawn at (0, -8540), on the caption's lower line.
-fn star_on_caption(magnitude: Magnitude) -> Star {
-  Star { name: "Spot", right_ascension: 241_105, declination: 32_400, magnitude }
+// The star is drawn at (0, -8540), on the caption's lower line.
+fn star_on_caption(magnitude: Magnitude, faintest: Magnitude? = none) -> Chart {
+  chart_of(north_pole(), "Spot 06h41m50.5s +09d00m00s {magnitude}", faintest: faintest)
 }
 
 test "the caption stays under a faint dot, and makes the shortest move from a brighter one" {
-  expect caption_places(from_the_pole([star_on_caption(4.6)])) == usual_places
-  expect caption_places(from_the_pole([star_on_caption(4.5)])) == [(0, -8260), (0, -7940)]
+  expect caption_places(star_on_caption(4.6)) == usual_places
+  expect caption_places(star_on_caption(4.5)) == [(0, -8260), (0, -7940)]
 }
 
 test "a star that --faintest leaves out doesn't move the caption" {
-  expect caption_places(from_the_pole([star_on_caption(3.0)], faintest: 2.9)) == usual_places
+  expect caption_places(star_on_caption(3.0, faintest: 2.9)) == usual_places
 }
 
 test "a name may use the place that the caption left" {
-  drawn = from_the_pole([star_on_caption(1.0)])
+  drawn = star_on_caption(1.0)
   name = for_chart(drawn).filter(label => label.style is :star_name)[0]
   expect usual_caption(drawn).any(line => overlap(line.area(), name.area()))
 }
@@ -294,8 +278,7 @@ fn caged_sky() -> Chart {
     }
   }
 
-  list = catalog.parse(star_list)
-  from_the_pole(list.stars, figures.parse(figure_list, list))
+  chart_of(north_pole(), star_list, figure_list)
 }
 
 test "a caption with no clear place stays in its usual one" {
@@ -316,34 +299,13 @@ test "the longest caption is inside the rim, even if it has no clear place" {
 }
 
 test "the caption goes as far as it has to, from either usual place" {
-  latitude = each(-90.0, 90.0)
-  observer = Observer { latitude, longitude: 0.0, time: utc("2027-01-07T21:00:00Z") }
+  observer = january_evening(each(-90.0, 90.0), 0.0)
   gap_y = each(-9000, 9000)
   var page = Page {}
   wall = Area { x: 0, y: -gap_y.sign() * 1000, half_width: 10_000, half_height: 9500 }
   page.layout.ink(wall, :stars_and_lines)
-  lines =
-    clear_caption(chart.new(observer, [], [], none), page, :nothing) else panic("there's a gap")
+  lines = clear_caption(chart_of(observer), page, :nothing) else panic("there's a gap")
   expect lines.all(line => page.layout.is_clear(line.area()))
-}
-
-fn with_planets(observer: Observer, faintest: Magnitude? = none) -> Chart {
-  list = catalog.parse(sample_stars)
-  stick_figures = figures.parse(sample_figures, list)
-  chart.new(observer, list.stars, stick_figures, faintest, has_planets: true)
-}
-
-// Bright dots all over the disc leave no clear place for any lettering.
-fn crowded(drawn: Chart) -> Chart {
-  filler = Dot { ..from_the_pole([star_on_caption(2.0)]).dots[0], radius: 150 }
-  var dots = List<Dot>()
-  for distance in 0..=10_000 by 250 {
-    for azimuth in 0..360 by 2 {
-      dots.push(Dot { ..filler, center: disc.polar(distance, F64(azimuth)) })
-    }
-  }
-
-  Chart { ..drawn, dots }
 }
 
 fn expect_lettering_clear_of_bodies(drawn: Chart) {
@@ -419,7 +381,7 @@ fn is_hemmed_in(name: Label, earlier: [Label], drawn: Chart) -> Bool {
 
 test "a pointer that's hemmed in crosses a name, and not a body" {
   observer = Observer { latitude: 39.74, longitude: 21.02, time: utc("1997-12-28T17:00:00Z") }
-  drawn = with_planets(observer)
+  drawn = sample_chart_with_planets(observer)
   names = body_names_of(drawn)
   uranus = names.first_where(name => name.text == "Uranus")?.pointer else panic("it has a pointer")
   expect touched_by(uranus, drawn.marks.filter(mark => mark.body is not :uranus)) == 0
@@ -433,7 +395,7 @@ test "a pointer goes around the names of the bodies beside its own" {
     (77.29, 75.04, "1908-06-15T11:18:11Z"),
     (35.3, 149.47, "1981-10-03T07:38:37Z"),
   )
-  drawn = with_planets(Observer { latitude, longitude, time: utc(time) })
+  drawn = sample_chart_with_planets(Observer { latitude, longitude, time: utc(time) })
   expect_each_body_named(drawn)
   expect_no_pointer_through_lettering(drawn)
 }
@@ -441,7 +403,7 @@ test "a pointer goes around the names of the bodies beside its own" {
 test "a name isn't printed on a line, even if no clear place lets its pointer miss another body" {
   (latitude, longitude, time) =
     each((0.0, 72.0, "1970-01-01T00:00:00Z"), (54.3, -29.78, "1954-01-05T13:00:00Z"))
-  drawn = with_planets(Observer { latitude, longitude, time: utc(time) })
+  drawn = sample_chart_with_planets(Observer { latitude, longitude, time: utc(time) })
   expect_each_body_named(drawn)
   expect_all_lettering_clear(drawn)
 }
@@ -452,8 +414,7 @@ test "with the planets and the samples, all lettering is clear at any site and t
   second: PlanetSecond,
   faintest: Magnitude?,
 ) {
-  drawn =
-    with_planets(Observer { latitude, longitude, time: Moment.from_seconds(second) }, faintest)
+  drawn = sample_chart_with_planets(observer_at(latitude, longitude, second), faintest)
   expect_whole_caption_inside_rim(drawn)
   expect_all_lettering_clear(drawn)
   expect_lettering_clear_of_bodies(drawn)
@@ -463,7 +424,7 @@ test "with the planets and the samples, all lettering is clear at any site and t
 
 test "the caption moves off the midnight Sun, even if it has no clear place" {
   observer = Observer { latitude: 78.2, longitude: 15.6, time: utc("2027-06-21T23:00:00Z") }
-  drawn = each(with_planets(observer), crowded(with_planets(observer)))
+  drawn = each(sample_chart_with_planets(observer), crowded(sample_chart_with_planets(observer)))
   expect usual_caption(drawn).any(line => overlap(line.area(), mark_round(drawn.marks[0]).area()))
   expect_whole_caption_inside_rim(drawn)
   expect_lettering_clear_of_bodies(drawn)
@@ -472,7 +433,7 @@ test "the caption moves off the midnight Sun, even if it has no clear place" {
 test "bodies in one place are both named" {
   (observer, first, second) =
     each((helpers.conjunction(), "Jupiter", "Saturn"), (helpers.eclipse(), "Sun", "Moon"))
-  drawn = each(with_planets(observer), chart.new(observer, [], [], none, has_planets: true))
+  drawn = each(sample_chart_with_planets(observer), chart_of(observer, has_planets: true))
   expect Set.of(body_names_of(drawn).map(name => name.text))
     .has_all(Set.of(["{first}", "{second}"]))
   expect_each_body_named(drawn)
@@ -480,20 +441,20 @@ test "bodies in one place are both named" {
 }
 
 test "a body is named before a star that wants the same place" {
-  empty = chart.new(helpers.march_evening(), [], [], -2.6, has_planets: true)
+  empty = chart_of(helpers.march_evening(), faintest: -2.6, has_planets: true)
   usual = body_names_of(empty)
 
   // The Moon's name is to its right. This star's would go over it, since a dot is on its other
   // side.
-  dot = Dot { ..from_the_pole([star_on_caption(1.0)]).dots[0], center: disc.polar(5937, 263.6) }
-  other = Dot { ..from_the_pole([star_on_caption(2.0)]).dots[0], center: disc.polar(6334, 264.0) }
+  dot = dot_at(disc.polar(5937, 263.6), 1.0)
+  other = dot_at(disc.polar(6334, 264.0), 2.0)
   wanted = for_chart(Chart { ..empty, marks: [], dots: [dot, other] }).last() else panic("lettered")
   expect wanted.text == "Spot" and overlap(usual[0].area(), wanted.area())
   expect body_names_of(Chart { ..empty, dots: [dot, other] }) == usual
 }
 
 test "with no room beside its body, a name takes the nearest clear place, however far that is" {
-  mark = with_planets(helpers.march_evening()).marks[0]
+  mark = sample_chart_with_planets(helpers.march_evening()).marks[0]
   var page = Page {}
   page.layout.ink(Area { x: 1000, y: 0, half_width: 9000, half_height: 10_000 }, :stars_and_lines)
   name = place_body_name(mark, [], edit page, :nothing) else panic("the far east is clear")
@@ -513,8 +474,8 @@ test "with no clear place anywhere, a body is still named, near it and clear of 
   second: PlanetSecond,
 ) {
   set_time_limit(120s)
-  observer = Observer { latitude, longitude, time: Moment.from_seconds(second) }
-  drawn = crowded(chart.new(observer, [], [], none, has_planets: true))
+  observer = observer_at(latitude, longitude, second)
+  drawn = crowded(chart_of(observer, has_planets: true))
   expect_each_body_named(drawn)
   expect_lettering_clear_of_bodies(drawn)
   placed = for_chart(drawn)
@@ -527,10 +488,8 @@ test "with no clear place anywhere, a body is still named, near it and clear of 
   }
 }
 
-fn titled(drawn: Chart, text: Str) -> Chart { Chart { ..drawn, title: helpers.title(text) } }
-
 test "by the N, a title goes where the time was, and the other lines go one lower" {
-  plain = chart.new(helpers.march_evening(), [], [], none, has_planets: each(false, true))
+  plain = chart_of(helpers.march_evening(), has_planets: each(false, true))
   lines = caption_of(titled(plain, "Open evening"))
   expect lines[0]
     == Label { ..caption_of(plain)[0], text: "Open evening", style: :title, room: :modest }
@@ -538,7 +497,7 @@ test "by the N, a title goes where the time was, and the other lines go one lowe
 }
 
 test "by the S, a title goes above the time, and the other lines stay where they were" {
-  plain = chart.new(helpers.conjunction(), [], [], none, has_planets: each(false, true))
+  plain = chart_of(helpers.conjunction(), has_planets: each(false, true))
   lines = caption_of(titled(plain, "Open evening"))
   expect lines[0]
     == Label { ..lines[1], text: "Open evening", style: :title, room: :modest, y: lines[1].y - 320 }
@@ -546,9 +505,7 @@ test "by the S, a title goes above the time, and the other lines stay where they
 }
 
 test "a title moves with the other lines, until they're all clear of Capella and its line" {
-  list = catalog.parse(capella)
-  auriga = figures.parse("Auriga: Capella, Menkalinan", list)
-  plain = chart.new(helpers.london("2027-07-15T21:00:00Z"), list.stars, auriga, none)
+  plain = chart_of(london("2027-07-15T21:00:00Z"), capella, "Auriga: Capella, Menkalinan")
   drawn = titled(plain, "Summer camp")
   expect caption_of(drawn) != usual_caption(drawn)
   expect_whole_caption_inside_rim(drawn)
@@ -556,8 +513,8 @@ test "a title moves with the other lines, until they're all clear of Capella and
 }
 
 test "a name keeps clear of a title that reaches past the other lines" {
-  dot = Dot { ..from_the_pole([star_on_caption(1.0)]).dots[0], center: disc.polar(9250, 18.7) }
-  plain = Chart { ..from_the_pole([]), dots: [dot] }
+  dot = dot_at(disc.polar(9250, 18.7), 1.0)
+  plain = Chart { ..chart_of(north_pole()), dots: [dot] }
   drawn = titled(plain, "Year 5 star night, on the school field")
   names = [plain, drawn].map(each_one => for_chart(each_one).last() else panic("it's lettered"))
   expect names.all(name => name.text == "Spot") and caption_of(drawn) == usual_caption(drawn)
@@ -574,12 +531,12 @@ const widest = "n".repeat(142) + "i"
 test "a title has room if it fits across the disc" {
   expect has_room_for(helpers.title(each(long_title, widest)))
   expect not has_room_for(helpers.title(each(widest + "i", "W".repeat(90), "星".repeat(85))))
-  expect 2 * usual_caption(titled(from_the_pole([]), widest))[0].area().half_width > 19_350
+  expect 2 * usual_caption(titled(chart_of(north_pole()), widest))[0].area().half_width > 19_350
 }
 
 test "a title that's too wide for the usual place moves the caption in, and no further" {
-  expect caption_places(titled(from_the_pole([]), long_title[..60]))[0] == (0, -8760)
-  drawn = titled(from_the_pole([]), long_title[..100])
+  expect caption_places(titled(chart_of(north_pole()), long_title[..60]))[0] == (0, -8760)
+  drawn = titled(chart_of(north_pole()), long_title[..100])
   expect_whole_caption_inside_rim(drawn)
   title = caption_of(drawn)[0].area()
   expect title.x == 0 and not Layout.new().is_clear(Area { ..title, y: title.y - 100 })
@@ -597,7 +554,7 @@ fn expect_no_lettering_overlaps(drawn: Chart) {
 
 test "a long title is inside the rim and off the cardinal letters, even with no clear place" {
   observer = each(helpers.march_evening(), helpers.conjunction())
-  plain = crowded(chart.new(observer, [], [], none, has_planets: each(false, true)))
+  plain = crowded(chart_of(observer, has_planets: each(false, true)))
   drawn = titled(plain, each(long_title[..100], long_title, widest))
   expect_whole_caption_inside_rim(drawn)
   expect_no_lettering_overlaps(drawn)
@@ -605,7 +562,7 @@ test "a long title is inside the rim and off the cardinal letters, even with no 
 
 test "a title that the bodies leave no place for is printed over them, and they're still named" {
   observer = Observer { latitude: 0.0, longitude: 0.0, time: utc("2027-04-02T12:00:00Z") }
-  drawn = titled(with_planets(observer), widest)
+  drawn = titled(sample_chart_with_planets(observer), widest)
   expect drawn.marks.any(mark => overlap(mark_round(mark).area(), caption_of(drawn)[0].area()))
   expect_whole_caption_inside_rim(drawn)
   expect_no_lettering_overlaps(drawn)
@@ -622,7 +579,7 @@ test "with the samples, a title of any length is whole and has no other letterin
   has_planets: Bool,
 ) {
   set_time_limit(120s)
-  sampled = with_planets(Observer { latitude, longitude, time: Moment.from_seconds(second) })
+  sampled = sample_chart_with_planets(observer_at(latitude, longitude, second))
   plain = if has_planets { sampled } else { Chart { ..sampled, has_planets, marks: [] } }
   drawn = titled(plain, long_title[..length])
   expect_whole_caption_inside_rim(drawn)

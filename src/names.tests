@@ -2,15 +2,16 @@
 // and share no measuring with the code that places them.
 import ./arial
 import ./bodies { Body }
-import ./catalog { Star }
 import ./chart { Chart, Dot, Outline }
 import ./disc { Point }
-import ./figures
-import ./helpers { PlanetSecond, london, utc }
+import ./helpers { PlanetSecond, london, observer_at, utc }
 import ./labels { Label }
 import ./layout { Line }
 import ./magnitudes { Magnitude }
 import ./marks { Mark }
+import ./skies {
+  chart_of, crowded, dot_at, sample_chart_with_planets, sample_figures, sample_stars,
+}
 import ./sky { Observer }
 
 data Letters { left: F64, right: F64, top: F64, bottom: F64 }
@@ -81,16 +82,6 @@ fn has_names(drawn: Chart, names: [Str]) -> Bool {
   names.all(name => printed.count(label => label.text == name) == 1)
 }
 
-fn chart_of(
-  observer: Observer,
-  star_list: Str,
-  figure_list: Str,
-  has_planets: Bool = false,
-) -> Chart {
-  list = catalog.parse(star_list)
-  chart.new(observer, list.stars, figures.parse(figure_list, list), none, has_planets)
-}
-
 const leo_stars = """
   Epsilon Leo 09h45m51.1s +23d46m27s 3.0
   Rasalas     09h52m45.8s +26d00m25s 3.9
@@ -159,24 +150,18 @@ test "Hadar and Rigil Kentaurus are each named by their own dot" {
   expect has_names(drawn, ["Hadar", "Rigil Kentaurus", "Acrux", "Mimosa"])
 }
 
-const sample_stars: Str = embed "../samples/stars.txt"
-const sample_figures: Str = embed "../samples/figures.txt"
-
-fn sample_chart(latitude: sky.Latitude, longitude: sky.Longitude, second: PlanetSecond) -> Chart {
-  observer = Observer { latitude, longitude, time: Moment.from_seconds(second) }
-  chart_of(observer, sample_stars, sample_figures, has_planets: true)
-}
-
 test "with the samples, each star and body is the nearest to its name, at any site and time" (
   latitude: sky.Latitude,
   longitude: sky.Longitude,
   second: PlanetSecond,
 ) {
-  expect misread_dots(sample_chart(latitude, longitude, second)) == []
+  drawn = sample_chart_with_planets(observer_at(latitude, longitude, second))
+  expect misread_dots(drawn) == []
 }
 
 test "rounding doesn't leave the Moon's name a hair nearer to a star" {
-  expect misread_dots(sample_chart(-84.22454727620946, 0.0, -2_208_988_726)) == []
+  drawn = sample_chart_with_planets(observer_at(-84.22454727620946, 0.0, -2_208_988_726))
+  expect misread_dots(drawn) == []
 }
 
 // One of the places in a patch that's 1,600 across, which is the width of two or three names.
@@ -195,13 +180,10 @@ const star_names = ["Ain", "Rigil Kentaurus", "Vega", "WEZEN", "Вега", "illi
 
 // A chart with nothing but these stars and bodies, as many of them as there are names for.
 fn huddle(star_spots: [(Spot, Tenths)], body_spots: [(Spot, Tenths)]) -> Chart {
-  var drawn = chart_of(helpers.march_evening(), "", "", has_planets: true)
+  var drawn = chart_of(helpers.march_evening(), has_planets: true)
   direction = drawn.marks[0].direction
   for i, (spot, tenths) in star_spots.first_items(star_names.size) {
-    magnitude = Magnitude.units(tenths)
-    star = Star { name: star_names[i], right_ascension: 0, declination: 0, magnitude }
-    radius = magnitudes.dot_radius(magnitude)
-    drawn.dots.push(Dot { star, direction, center: spot.point(), radius })
+    drawn.dots.push(dot_at(spot.point(), Magnitude.units(tenths), star_names[i]))
   }
 
   drawn.marks.clear()
@@ -368,7 +350,8 @@ test "with the samples, each figure is the nearest to its name, at any site and 
   longitude: sky.Longitude,
   second: PlanetSecond,
 ) {
-  expect misread_figures(sample_chart(latitude, longitude, second)) == []
+  drawn = sample_chart_with_planets(observer_at(latitude, longitude, second))
+  expect misread_figures(drawn) == []
 }
 
 table FigureName | text: Str {
@@ -440,8 +423,11 @@ test "a figure in two parts is named by the smaller, if the larger has no place"
   [short_path, long_path] = plain.outlines[0].paths else panic("both are up")
 
   // Bright dots cover all that's near the longer part.
-  filler = huddle([(Spot { across: 0, down: 0 }, 20)], []).dots[0]
-  covered = Chart { ..plain, dots: long_path.map(center => Dot { ..filler, center, radius: 1500 }) }
+  covered = Chart {
+    ..plain,
+    dots: long_path.map(center => Dot { ..dot_at(center, 2.0), radius: 1500 }),
+  }
+
   (drawn, path) = each((plain, long_path), (covered, short_path))
   name = labels.for_chart(drawn).last() else panic("it's lettered")
   expect name.text == "Leo"
@@ -518,7 +504,8 @@ test "with the samples, a pointer touches as few bodies as it can, at any site a
   longitude: sky.Longitude,
   second: PlanetSecond,
 ) {
-  expect misleading_pointers(sample_chart(latitude, longitude, second)) == []
+  drawn = sample_chart_with_planets(observer_at(latitude, longitude, second))
+  expect misleading_pointers(drawn) == []
 }
 
 test "in any huddle of stars and bodies, a pointer touches as few bodies as it can" (
@@ -530,7 +517,7 @@ test "in any huddle of stars and bodies, a pointer touches as few bodies as it c
 }
 
 test "a planet on the Sun's disc has a pointer that touches the Sun alone" {
-  drawn = chart_of(london("2027-08-20T12:00:00Z"), "", "", has_planets: true)
+  drawn = chart_of(london("2027-08-20T12:00:00Z"), has_planets: true)
   sun = drawn.marks[0]
   on_disc = Chart {
     ..drawn,
@@ -545,16 +532,11 @@ test "a planet on the Sun's disc has a pointer that touches the Sun alone" {
 }
 
 test "a name goes to a further gap in the stars, if a body is in the way to the nearest" {
-  var drawn = huddle([], [(Spot { across: 0, down: 0 }, 0), (Spot { across: 18, down: 0 }, -40)])
-  filler = Dot { ..huddle([(Spot { across: 0, down: 0 }, 20)], []).dots[0], radius: 150 }
+  planets = [(Spot { across: 0, down: 0 }, Tenths(0)), (Spot { across: 18, down: 0 }, Tenths(-40))]
+  var drawn = crowded(huddle([], planets))
 
   // There's a gap in the west, beyond the brighter planet, and a further one in the east.
-  for distance in 0..=10_000 by 250 {
-    for azimuth in 0..360 by 2 {
-      if distance > 5000 and (85 < azimuth < 95 or 265 < azimuth < 275) { continue }
-      drawn.dots.push(Dot { ..filler, center: disc.polar(distance, F64(azimuth)) })
-    }
-  }
+  drawn.dots.retain(dot => dot.center.x.abs() < max(5100, 12 * dot.center.y.abs()))
 
   names = labels.for_chart(drawn).filter(label => label.style is :body_name)
   expect names[0].text == "Uranus" and names[0].x > 5000
@@ -565,6 +547,7 @@ test "a name goes to a further gap in the stars, if a body is in the way to the 
 test "a pointer gets around the Sun, to a planet that's between it and the rim" {
   (latitude, longitude, time) =
     each((22.02, -152.36, "1997-03-12T17:00:00Z"), (48.63, -164.1, "1925-04-20T05:00:00Z"))
-  pointers = pointers_on(sample_chart(latitude, longitude, utc(time).seconds()))
+  pointers =
+    pointers_on(sample_chart_with_planets(Observer { latitude, longitude, time: utc(time) }))
   expect not pointers.is_empty() and pointers.all(((_, touched)) => touched.is_empty())
 }

@@ -1,30 +1,24 @@
 import unicode
-import ./catalog
-import ./figures
-import ./helpers { utc }
+import ./helpers
+import ./skies { chart_of, titled }
 
-// From the north pole at J2000, altitude is declination. Sidereal time is then 18h41m50.5s, so that
-// right ascension is due south.
-fn from_the_pole(star_list: Str, figure_list: Str = "") -> Text {
-  observer = sky.Observer { latitude: 90.0, longitude: 0.0, time: utc("2000-01-01T12:00:00Z") }
-  list = catalog.parse(star_list)
-  render(chart.new(observer, list.stars, figures.parse(figure_list, list), none), diameter.standard)
+fn polar_svg(star_list: Str, figure_list: Str = "") -> Text {
+  render(chart_of(helpers.north_pole(), star_list, figure_list), diameter.standard)
 }
 
 test "a star is a dot, with its coordinates as they were written" {
-  expect from_the_pole("South 18h41m50.5s +30d00m00s 2.0").contains(
+  expect polar_svg("South 18h41m50.5s +30d00m00s 2.0").contains(
     `<circle cx="0" cy="5774" r="67.4"><title>South: 18h41m50.5s +30d00m00s, magnitude 2.0, `
       + "altitude 30.0°, azimuth 180.0°</title></circle>"
   )
 }
 
 test "an azimuth just short of north is shown as 0" {
-  expect from_the_pole("North 06h41m51.0s +30d00m00s 2.0").contains("azimuth 0.0°")
+  expect polar_svg("North 06h41m51.0s +30d00m00s 2.0").contains("azimuth 0.0°")
 }
 
 test "a line to a star that has set ends on the rim" {
-  page =
-    from_the_pole("Up 12h41m50.5s +01d00m00s 1\nDown 12h41m50.5s -20d00m00s 1", "Post: Up, Down")
+  page = polar_svg("Up 12h41m50.5s +01d00m00s 1\nDown 12h41m50.5s -20d00m00s 1", "Post: Up, Down")
   expect page.contains(`<path d="M9827,0L10000,0"><title>Post</title></path>`)
   expect not page.contains("Down")
 }
@@ -37,7 +31,7 @@ test "each segment that shows is a stroke of its own, with the points between it
     West High 12h41m50.5s +01d00m00s 1
     West Top  12h41m50.5s +03d00m00s 1
     """
-  page = from_the_pole(star_list, "Dip: East High, East Low, West Low, West High, West Top")
+  page = polar_svg(star_list, "Dip: East High, East Low, West Low, West High, West Top")
 
   // An altitude is drawn at 10,000 tan(45° - altitude / 2) from the center.
   strokes = ["M-9325,0L-9545,0L-9770,0L-10000,0", "M10000,0L9827,0", "M9827,0L9657,0L9490,0"]
@@ -45,12 +39,12 @@ test "each segment that shows is a stroke of its own, with the points between it
 }
 
 test "a name can't break the markup" {
-  page = from_the_pole("<b>&\u{1} 00h00m00.0s +45d00m00s 1")
+  page = polar_svg("<b>&\u{1} 00h00m00.0s +45d00m00s 1")
   expect page.contains("<title>&lt;b&gt;&amp;\u{fffd}: ")
 }
 
 test "the page is titled with its site and time, and lettered" {
-  page = from_the_pole("")
+  page = polar_svg("")
   expect page.contains("<title>The sky from 90°N 0°E at 2000-01-01 12:00:00 UTC</title>")
   expect page.contains(`<text x="-9400" y="187" font-size="520" fill="black">E</text>`)
 }
@@ -58,7 +52,7 @@ test "the page is titled with its site and time, and lettered" {
 // The proofs are about the dots' and lines' own elements. What's around those decides whether they
 // can be seen, and where.
 test "the whole disc is in view, and nothing moves, hides or unclips what's drawn on it" {
-  lines = from_the_pole("").lines().filter(line => not line.starts_with("<text "))
+  lines = polar_svg("").lines().filter(line => not line.starts_with("<text "))
   expect lines.filter(line => not line.starts_with(first_tick)).join("\n") == """
     <svg xmlns="http://www.w3.org/2000/svg" width="180mm" height="180mm" viewBox="-10000 -10000 20000 20000">
     <title>The sky from 90°N 0°E at 2000-01-01 12:00:00 UTC</title>
@@ -87,19 +81,18 @@ test "the whole disc is in view, and nothing moves, hides or unclips what's draw
 const first_tick = `<path d="M0,-10000L0,-9780`
 
 test "the rim has a tick at every 10 degrees" {
-  ticks = from_the_pole("").lines().filter(line => line.starts_with(first_tick)).join("")
+  ticks = polar_svg("").lines().filter(line => line.starts_with(first_tick)).join("")
   expect ticks.count("M") == 36
   expect ticks.contains("M-5000,-8660L-4940,-8556M") and ticks.contains("M-10000,0L-9780,0M")
 }
 
-fn with_planets(observer: sky.Observer) -> Text {
-  list = catalog.parse("Pollux 07h45m18.9s +28d01m34s 1.1\nCastor 07h34m36.0s +31d53m18s 1.6")
-  stick_figures = figures.parse("Gemini: Castor, Pollux", list)
-  render(chart.new(observer, list.stars, stick_figures, none, has_planets: true), diameter.standard)
+fn svg_with_planets(observer: sky.Observer) -> Text {
+  twins = "Pollux 07h45m18.9s +28d01m34s 1.1\nCastor 07h34m36.0s +31d53m18s 1.6"
+  render(chart_of(observer, twins, "Gemini: Castor, Pollux", has_planets: true), diameter.standard)
 }
 
 test "a planet is a dot in a thin ring, with its magnitude and its place" {
-  expect with_planets(helpers.march_evening()).contains("""
+  expect svg_with_planets(helpers.march_evening()).contains("""
     <g><title>Mars: magnitude -0.8, altitude 52.8°, azimuth 148.4°</title>
     <circle cx="-1768" cy="2868" r="129.4" fill="#f08c2e"/>
     <circle cx="-1768" cy="2868" r="182" fill="none" stroke="#555555" stroke-width="14" pointer-events="all"/>
@@ -109,22 +102,22 @@ test "a planet is a dot in a thin ring, with its magnitude and its place" {
 
 // The terminator is 360 × |2 × lit - 1| from the center.
 test "the Moon is a gray disc, with a white crescent or a white gibbous part" {
-  expect with_planets(helpers.march_evening()).contains("""
+  expect svg_with_planets(helpers.march_evening()).contains("""
     <g><title>Moon: altitude 41.3°, azimuth 261.6°</title>
     <circle cx="4477" cy="659" r="360.0" fill="#b8b8b8"/><path d="M-360,0A360,360 0 0 1 360,0A360,65 0 0 0 -360,0Z" transform="translate(4477,659) rotate(60.3)" fill="white"/>
     """)
-  expect with_planets(helpers.london("2027-01-26T23:00:00Z"))
+  expect svg_with_planets(helpers.london("2027-01-26T23:00:00Z"))
     .contains(`d="M-360,0A360,360 0 0 1 360,0A360,180 0 0 1 -360,0Z"`)
 }
 
 test "the Moon is drawn over the Sun, and everything else over both" {
-  page = with_planets(helpers.eclipse())
+  page = svg_with_planets(helpers.eclipse())
   parts = [">Sun: ", ">Moon: ", ">Venus: ", `"guides"`, ">N<", ">Gemini</title>", ">Pollux: "]
   expect parts.map(part => page.find_bytes(part) else panic("{part} is drawn")).is_sorted()
 }
 
 test "a body's name is printed, with a pointer if it isn't beside the body" {
-  lines = with_planets(helpers.conjunction()).lines()
+  lines = svg_with_planets(helpers.conjunction()).lines()
   jupiter = lines.find_where(line => line.ends_with(">Jupiter</text>")) else panic("it's named")
   saturn = lines.find_where(line => line.ends_with(">Saturn</text>")) else panic("it's named")
   expect lines[jupiter + 1].starts_with("<text ")
@@ -133,8 +126,7 @@ test "a body's name is printed, with a pointer if it isn't beside the body" {
 }
 
 test "a title is in the caption and begins the page's own, and can't break the markup" {
-  title = helpers.title("</text> Q&A #2")
-  page = render(chart.new(helpers.march_evening(), [], [], none, title: title), diameter.standard)
+  page = render(titled(chart_of(helpers.march_evening()), "</text> Q&A #2"), diameter.standard)
   escaped = "&lt;/text&gt; Q&amp;A #2"
   expect page.lines().filter(line => line.contains("#2")).join("\n") == """
     <title>{escaped}: The sky from 51.48°N 0.1°W at 2027-03-14 21:00:00 UTC</title>
