@@ -1,5 +1,10 @@
 import ./arial
 import ./catalog { Star }
+import ./checks {
+  body_names_of, bright_spots, caption_of, distance_from, expect_all_lettering_clear,
+  expect_each_body_named, expect_lettering_clear_of_bodies, expect_no_overlaps,
+  expect_whole_caption_inside_rim, is_inside_rim, is_struck, overlap, spot,
+}
 import ./coordinates { Declination, RightAscension }
 import ./figures { Figure, Segment }
 import ./helpers { PlanetSecond, london, north_pole, observer_at, utc }
@@ -56,33 +61,18 @@ test "the figures and the brightest stars that are up are named" {
   expect not ["Scorpius", "Antares", "Bellatrix"].any(name => names.has(name))
 }
 
-fn overlap(a: Area, b: Area) -> Bool {
-  (a.x - b.x).abs() < a.half_width + b.half_width
-    and (a.y - b.y).abs() < a.half_height + b.half_height
-}
-
-fn is_inside_rim(area: Area) -> Bool {
-  F64(area.x.abs() + area.half_width).hypot(F64(area.y.abs() + area.half_height)) < 10_000.0
-}
-
 test "no label crosses the rim or another label" {
   drawn =
     sample_chart(january_evening(each(-90.0, -33.9, 0.0, 51.48), each(-180.0, -60.0, 0.0, 90.0)))
-  areas = for_chart(drawn).map(label => label.area())
-  for i, area in areas {
-    expect is_inside_rim(area)
-    expect not areas[..i].any(earlier => overlap(earlier, area))
-  }
-}
-
-fn spot(x: Int, y: Int, radius: Size) -> Area {
-  Area { x, y, half_width: radius, half_height: radius }
+  placed = for_chart(drawn)
+  expect placed.all(label => is_inside_rim(label.area()))
+  expect_no_overlaps(placed)
 }
 
 test "no name covers a line, or a dot of magnitude 4.5 or brighter" {
   drawn = sample_chart(january_evening(each(-33.9, 51.48), each(-60.0, 90.0)))
   points = drawn.outlines.flat_map(outline => outline.paths.flat_map(path => path))
-  inked = points.map(point => spot(point.x, point.y, 0)) + drawn.bright_spots()
+  inked = points.map(point => spot(point.x, point.y, 0)) + bright_spots(drawn)
   for label in for_chart(drawn).filter(label => label.style is :star_name | :figure_name) {
     area = label.area()
     expect not inked.any(ink => overlap(ink, area))
@@ -127,40 +117,6 @@ test "a label's area is as wide as its text is printed, whatever its letters are
   }
 }
 
-fn caption_of(drawn: Chart) -> List<Label> {
-  for_chart(drawn).filter(label => label.style is :title | :caption)
-}
-
-fn Chart.bright_spots(self) -> List<Area> {
-  bright = @dots.filter(dot => dot.star.magnitude <= 4.5)
-  bright.map(dot => spot(dot.center.x, dot.center.y, dot.radius.to_int(:down)))
-}
-
-// Whether the straight line between two points passes through the area.
-fn crosses(start: disc.Point, end: disc.Point, area: Area) -> Bool {
-  across = end.x - start.x
-  down = end.y - start.y
-  sideways = (area.x - start.x) * down - (area.y - start.y) * across
-  sideways.abs() <= area.half_width * down.abs() + area.half_height * across.abs()
-    and (start.x + end.x - 2 * area.x).abs() <= across.abs() + 2 * area.half_width
-    and (start.y + end.y - 2 * area.y).abs() <= down.abs() + 2 * area.half_height
-}
-
-// Whether a line or a bright dot is printed on the label. This doesn't ask a Layout, whose cells
-// may miss a line that cuts the corner of an area, so it leaves out the margin around the letters.
-fn is_struck(label: Label, drawn: Chart) -> Bool {
-  area = label.area()
-  letters = Area { ..area, half_width: area.half_width - 20, half_height: area.half_height - 20 }
-  drawn.bright_spots().any(dot => overlap(dot, letters))
-    or drawn.outlines.any(outline => outline.paths.any(path => {
-      for i in 1..path.size {
-        if crosses(path[i - 1], path[i], letters) { return true }
-      }
-
-      false
-    }))
-}
-
 const capella = """
   Capella    05h16m41.4s +45d59m53s 0.1
   Menkalinan 05h59m31.7s +44d56m51s 1.9
@@ -177,28 +133,6 @@ test "the caption is clear of Capella and its lines, on a July evening in London
 
 // In whole seconds, over about 500 years either side of 1970.
 type Seconds = Int where -16_000_000_000 <= it <= 16_000_000_000
-
-fn expect_whole_caption_inside_rim(drawn: Chart) {
-  lines = caption_of(drawn)
-  limit = drawn.faintest.map(magnitude => ", to magnitude {magnitude}") else ""
-  var expected: List<Text> = [time_text(drawn.observer.time), site_text(drawn.observer) + limit]
-  if drawn.title is some(title) { expected.insert(0, title.text()) }
-  if drawn.has_planets { expected.push(conditions.text(drawn.observer)) }
-  expect lines.map(line => line.text) == expected
-  for i, line in lines {
-    expect line.x == lines[0].x and line.y == lines[0].y + 320 * i
-  }
-
-  expect lines.all(line => is_inside_rim(line.area()))
-}
-
-fn expect_all_lettering_clear(drawn: Chart) {
-  placed = for_chart(drawn)
-  for i, label in placed {
-    expect label.style is :cardinal or not is_struck(label, drawn)
-    expect not placed[..i].any(earlier => overlap(earlier.area(), label.area()))
-  }
-}
 
 test "with the samples, the caption and the names are clear at any site and time" (
   latitude: sky.Latitude,
@@ -306,37 +240,6 @@ test "the caption goes as far as it has to, from either usual place" {
   page.layout.ink(wall, :stars_and_lines)
   lines = clear_caption(chart_of(observer), page, :nothing) else panic("there's a gap")
   expect lines.all(line => page.layout.is_clear(line.area()))
-}
-
-fn expect_lettering_clear_of_bodies(drawn: Chart) {
-  spots = drawn.marks.map(mark => spot(mark.center.x, mark.center.y, mark.reach()))
-  for label in for_chart(drawn).filter(label => label.style is not :cardinal) {
-    expect not spots.any(body => overlap(body, label.area()))
-  }
-}
-
-fn body_names_of(drawn: Chart) -> List<Label> {
-  for_chart(drawn).filter(label => label.style is :body_name)
-}
-
-fn distance_from(mark: Mark, x: Int, y: Int) -> F64 {
-  F64(x - mark.center.x).hypot(F64(y - mark.center.y))
-}
-
-// A name is inside the rim, and is either beside its body or joined to it by a pointer.
-fn expect_each_body_named(drawn: Chart) {
-  names = body_names_of(drawn)
-  expect names.map(name => name.text) == drawn.marks.map(mark => "{mark.body.title}")
-  for i, mark in drawn.marks {
-    area = names[i].area()
-    expect is_inside_rim(area)
-    if names[i].pointer is some(Line { x1, y1, x2, y2 }) {
-      expect overlap(area, spot(x1, y1, 1)) and distance_from(mark, x2, y2) < F64(mark.reach())
-      expect F64(x2 - x1).hypot(F64(y2 - y1)) > 50.0
-    } else {
-      expect overlap(area, spot(mark.center.x, mark.center.y, mark.reach() + 50))
-    }
-  }
 }
 
 fn expect_no_pointer_through_lettering(drawn: Chart) {
@@ -479,10 +382,7 @@ test "with no clear place anywhere, a body is still named, near it and clear of 
   expect_each_body_named(drawn)
   expect_lettering_clear_of_bodies(drawn)
   placed = for_chart(drawn)
-  for i, label in placed {
-    expect not placed[..i].any(other => overlap(other.area(), label.area()))
-  }
-
+  expect_no_overlaps(placed)
   for i, name in placed.filter(label => label.style is :body_name) {
     expect distance_from(drawn.marks[i], name.x, name.y) < 2000.0
   }
@@ -547,17 +447,12 @@ test "with no clear place, a titled caption stays in its usual one if the title 
   expect caption_places(drawn) == [(0, -8760), (0, -8440), (0, -8120)]
 }
 
-fn expect_no_lettering_overlaps(drawn: Chart) {
-  areas = for_chart(drawn).map(label => label.area())
-  for i, area in areas { expect not areas[..i].any(earlier => overlap(earlier, area)) }
-}
-
 test "a long title is inside the rim and off the cardinal letters, even with no clear place" {
   observer = each(helpers.march_evening(), helpers.conjunction())
   plain = crowded(chart_of(observer, has_planets: each(false, true)))
   drawn = titled(plain, each(long_title[..100], long_title, widest))
   expect_whole_caption_inside_rim(drawn)
-  expect_no_lettering_overlaps(drawn)
+  expect_no_overlaps(for_chart(drawn))
 }
 
 test "a title that the bodies leave no place for is printed over them, and they're still named" {
@@ -565,7 +460,7 @@ test "a title that the bodies leave no place for is printed over them, and they'
   drawn = titled(sample_chart_with_planets(observer), widest)
   expect drawn.marks.any(mark => overlap(mark_round(mark).area(), caption_of(drawn)[0].area()))
   expect_whole_caption_inside_rim(drawn)
-  expect_no_lettering_overlaps(drawn)
+  expect_no_overlaps(for_chart(drawn))
   expect_each_body_named(drawn)
 }
 
@@ -583,7 +478,7 @@ test "with the samples, a title of any length is whole and has no other letterin
   plain = if has_planets { sampled } else { Chart { ..sampled, has_planets, marks: [] } }
   drawn = titled(plain, long_title[..length])
   expect_whole_caption_inside_rim(drawn)
-  expect_no_lettering_overlaps(drawn)
+  expect_no_overlaps(for_chart(drawn))
   expect_each_body_named(drawn)
   if length <= 100 { expect_lettering_clear_of_bodies(drawn) }
   if length <= 30 { expect_all_lettering_clear(drawn) }
