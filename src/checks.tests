@@ -2,9 +2,10 @@
 import ./chart { Chart }
 import ./conditions
 import ./disc
-import ./labels { Label, for_chart, site_text, time_text }
+import ./labels { Label, for_chart }
 import ./layout { Area, Line }
 import ./marks { Mark }
+import ./wording { site_text, time_text }
 
 pub fn caption_of(drawn: Chart) -> List<Label> {
   for_chart(drawn).filter(label => label.style is :title | :caption)

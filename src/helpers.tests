@@ -18,6 +18,10 @@ pub fn london(time: Str) -> Observer {
   Observer { latitude: 51.48, longitude: -0.1, time: utc(time) }
 }
 
+pub fn january_evening(latitude: Latitude, longitude: Longitude) -> Observer {
+  Observer { latitude, longitude, time: utc("2027-01-07T21:00:00Z") }
+}
+
 // From here at J2000, altitude is declination. Sidereal time is then 18h41m50.5s, so that right
 // ascension is due south.
 pub fn north_pole() -> Observer {

@@ -1,6 +1,6 @@
 // The lettering on a chart. Like everything else, it's inside the horizon.
+import ./caption { has_title_first, is_moved_whole }
 import ./chart { Chart, Dot, Outline }
-import ./conditions
 import ./disc { Point }
 import ./font { Extent }
 import ./layout { Area, Ink, Line }
@@ -9,8 +9,6 @@ import ./marks { Mark }
 import ./nearness { Letters, Round }
 import ./page { Page, dot_round, mark_round }
 import ./parts
-import ./sky { Observer }
-import ./titles { Title }
 
 pub table Style | font_size: Int {
   cardinal      | 520
@@ -48,11 +46,6 @@ table Cardinal | letter: Str | azimuth: F64 {
 }
 
 const cardinal_distance = 9400
-const caption_distance = 8600
-const caption_spacing = 320
-
-// This much fits inside the rim's ticks, just above or below the E and the W.
-const widest_title = 19_400
 
 // A pointer goes this far into its body's mark, which is through a planet's ring to its dot.
 const pointer_depth = 60
@@ -65,7 +58,7 @@ pub fn for_chart(chart: Chart) -> List<Label> {
   // Every chart has its whole caption, once.
   claim is_moved_whole(
     result.filter(label => label.style is :title | :caption),
-    usual_caption(chart),
+    caption.usual_lines(chart),
   )
 
   // That begins with its title, word for word, if it has one.
@@ -79,8 +72,8 @@ pub fn for_chart(chart: Chart) -> List<Label> {
   for letter in cardinals { page.add(letter) }
 
   // The caption chooses before the names, since it can't be left out.
-  caption = caption_for(chart, page)
-  for line in caption { page.add(line) }
+  caption_lines = caption.place(chart, page)
+  for line in caption_lines { page.add(line) }
 
   body_names = name_bodies(chart.marks, edit page)
 
@@ -88,8 +81,8 @@ pub fn for_chart(chart: Chart) -> List<Label> {
   star_names = name_stars(chart.dots, edit page)
   names = star_names + name_figures(chart.outlines, edit page)
 
-  proof styles_tell_apart(cardinals, caption, body_names, names)
-  cardinals + caption + body_names + names
+  proof styles_tell_apart(cardinals, caption_lines, body_names, names)
+  cardinals + caption_lines + body_names + names
 }
 
 proof fn styles_tell_apart(
@@ -127,69 +120,6 @@ spec fn are_names_of(names: [Label], drawn: [Mark]) -> Bool {
     name.style is :body_name and name.text == drawn[i].body.title
   }
 }
-
-// The first line is the title, if there is one, and no other line is a title.
-spec fn has_title_first(lines: [Label], title: Title?) -> Bool {
-  lines.size > 0 and every i, line in lines {
-    if i == 0 and title is some(own) {
-      line.style is :title and line.text == own.text()
-    } else {
-      line.style is :caption
-    }
-  }
-}
-
-// The lines keep their words and size, and move by the same amount, if at all.
-spec fn is_moved_whole(lines: [Label], usual: [Label]) -> Bool {
-  opaque
-  lines.size == usual.size and every i, line in lines {
-    line.text == usual[i].text
-      and line.style == usual[i].style
-      and line.x - usual[i].x == lines[0].x - usual[0].x
-      and line.y - usual[i].y == lines[0].y - usual[0].y
-  }
-}
-
-// With no clear place, it still has to get off a body, or to where the rim won't cut its title.
-fn caption_for(chart: Chart, page: Page) -> List<Label> {
-  claim is_moved_whole(result, usual_caption(chart))
-  claim has_title_first(result, chart.title)
-
-  if clear_caption(chart, page, :nothing) is some(lines) { return lines }
-  if chart.has_planets and clear_caption(chart, page, :stars_and_lines) is some(lines) {
-    return lines
-  }
-
-  if chart.title is none { return usual_caption(chart) }
-  clear_caption(chart, page, :bodies) else panic("a title that doesn't fit has been refused")
-}
-
-// Moves the caption's lines together to the nearest clear place, if there is one.
-fn clear_caption(chart: Chart, page: Page, may_cover: Ink) -> List<Label>? {
-  claim if result is some(lines) { is_moved_whole(lines, usual_caption(chart)) }
-
-  usual = usual_caption(chart)
-  areas = usual.map(line => line.area())
-  if areas.all(area => page.layout.is_clear(area, may_cover)) { return usual }
-
-  (right, below) = try layout.moves_from(0, usual_y(chart.observer))
-    .first_where(((across, down)) => {
-      areas.all(area => page.layout.is_clear(area.moved(across, down), may_cover))
-    })
-
-  usual.map(line => Label { ..line, x: line.x + right, y: line.y + below })
-}
-
-// Whether every chart has a place for this title inside the rim.
-pub fn has_room_for(title: Title) -> Bool {
-  2 * title_line(title).area().half_width <= widest_title
-}
-
-fn title_line(title: Title) -> Label {
-  Label { text: title.text(), style: :title, x: 0, y: 0, room: :modest }
-}
-
-fn caption_line(text: Str) -> Label { Label { text, style: :caption, x: 0, y: 0 } }
 
 fn name_bodies(drawn: [Mark], edit page: Page) -> List<Label> {
   claim are_names_of(result, drawn)
@@ -420,45 +350,4 @@ fn cardinal_points() -> List<Label> {
     at = disc.polar(cardinal_distance, cardinal.azimuth)
     Label { text: cardinal.letter, style: :cardinal, x: at.x, y: at.y }
   })
-}
-
-// Says where and when the chart is for, so that printed charts can be told apart.
-fn usual_caption(chart: Chart) -> List<Label> {
-  claim result.size
-    == (if chart.has_planets { 3 } else { 2 }) + (if chart.title is none { 0 } else { 1 })
-  claim has_title_first(result, chart.title)
-
-  var place = site_text(chart.observer)
-  if chart.faintest is some(limit) { place.add(", to magnitude {limit}") }
-
-  var lines: List<Label> = [caption_line(time_text(chart.observer.time)), caption_line(place)]
-  if chart.title is some(title) { lines.insert(0, title_line(title)) }
-  if chart.has_planets { lines.push(caption_line(conditions.text(chart.observer))) }
-
-  y = usual_y(chart.observer)
-  var top = y - caption_spacing / 2
-
-  // The caption grows toward the zenith, and not into the S.
-  if y > 0 { top -= (lines.size - 2) * caption_spacing }
-
-  List.filled_by(lines.size, i => Label { ..lines[i], y: top + i * caption_spacing })
-}
-
-// The caption goes below the visible pole, since the stars there climb higher later, and those that
-// skim the opposite horizon never do.
-fn usual_y(observer: Observer) -> Int {
-  if observer.latitude >= 0.0 { -caption_distance } else { caption_distance }
-}
-
-pub fn site_text(observer: Observer) -> Text {
-  "{angle_text(observer.latitude, "N", "S")} {angle_text(observer.longitude, "E", "W")}"
-}
-
-fn angle_text(degrees: F64, positive: Str, negative: Str) -> Text {
-  side = if degrees < 0.0 { negative } else { positive }
-  "{degrees.abs().to_fixed(4).without_trailing_zeros()}°{side}"
-}
-
-pub fn time_text(time: Moment) -> Text {
-  "{time}".trim_suffix("Z").trim_suffix(".000").replace("T", " ") + " UTC"
 }

@@ -3,12 +3,12 @@ import cli
 import io
 import system
 import time
+import ./caption
 import ./catalog
 import ./chart
 import ./diameter { Diameter }
 import ./entries { Mistake }
 import ./figures
-import ./labels
 import ./magnitudes { Magnitude }
 import ./sky { Latitude, Longitude, Observer }
 import ./svg
@@ -29,7 +29,7 @@ data Options {
 }
   where not planets or has_known_planets(time),
     "--planets needs a time in the UTC years 1900 to 2050",
-    not (title is some(own) and not labels.has_room_for(own)),
+    not (title is some(own) and not caption.has_room_for(own)),
     "--title is too long to fit across the chart, which has room for about 170 letters"
 
 fn has_known_planets(moment: Moment) -> Bool { 1900 <= time.date(moment).year <= 2050 }

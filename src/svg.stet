@@ -4,6 +4,7 @@
 // is also clipped to the horizon circle: a star that's just rising shows as part of a dot.
 import markup
 import unicode
+import ./bodies { Body }
 import ./chart { Chart, Dot, Outline }
 import ./coordinates
 import ./diameter { Diameter }
@@ -14,7 +15,7 @@ import ./layout { Line }
 import ./marks { Mark }
 import ./moon { Phase }
 import ./sky { Direction }
-import ./bodies { Body }
+import ./wording
 
 const rim_width = 30
 
@@ -40,7 +41,7 @@ fn page(chart: Chart, size: Diameter) -> Html {
 // A browser shows this on its tab.
 fn page_title(chart: Chart) -> Text {
   own = chart.title.map(title => "{title}: ") else ""
-  "{own}The sky from {labels.site_text(chart.observer)} at {labels.time_text(chart.observer.time)}"
+  "{own}The sky from {wording.site_text(chart.observer)} at {wording.time_text(chart.observer.time)}"
 }
 
 fn layers(chart: Chart) -> Html {
