@@ -1,101 +1,17 @@
-// What a reader takes each name for. These tests measure the printed letters by Arial's own sizes,
-// and share no measuring with the code that places them.
-import ./arial
-import ./bodies { Body }
 import ./chart { Chart, Dot, Outline }
-import ./disc { Point }
 import ./helpers { PlanetSecond, london, observer_at, utc }
 import ./labels { Label }
 import ./layout { Line }
-import ./magnitudes { Magnitude }
 import ./marks { Mark }
+import ./reader {
+  Circle, bodies_on, bright_stars_on, gap_to_figure, has_names, least, letters_of, misread_dots,
+  misread_figures, rounding,
+}
 import ./skies {
-  chart_of, crowded, dot_at, sample_chart_with_planets, sample_figures, sample_stars,
+  Spot, Tenths, chart_of, crowded, dot_at, huddle, leo, leo_stars, sample_chart_with_planets,
+  sample_figures, sample_stars,
 }
 import ./sky { Observer }
-
-data Letters { left: F64, right: F64, top: F64, bottom: F64 }
-
-fn arial_width(letter: Char) -> Int {
-  arial.widths.first_where(((_, letters)) => letters.chars.has(letter))?.0
-    else panic("{letter} was measured")
-}
-
-// A capital is 72 hundredths of the font's size tall, and a tail goes 21 below the baseline.
-fn letters_of(name: Label) -> Letters {
-  hundredth = F64(name.style.font_size) / 100.0
-  half_width = F64(name.text.char_list().sum(arial_width)) * hundredth / 2.0
-  baseline = F64(name.y + name.style.font_size * 36 / 100)
-  has_tail = name.text.chars.any(letter => letter is 'g' | 'j' | 'p' | 'q' | 'y')
-  Letters {
-    left: F64(name.x) - half_width,
-    right: F64(name.x) + half_width,
-    top: baseline - 72.0 * hundredth,
-    bottom: baseline + if has_tail { 21.0 * hundredth } else { 0.0 },
-  }
-}
-
-fn Letters.distance_to(self, x: F64, y: F64) -> F64 {
-  (x - x.clamp(@left, @right)).hypot(y - y.clamp(@top, @bottom))
-}
-
-// Places in the SVG are whole numbers, so distances that differ by less than this are the same.
-const rounding = 1.0
-
-// A star's dot, a planet's ring, or the Sun's or the Moon's disc.
-data Round { name: Text, center: Point, radius: F64 }
-
-fn bodies_on(drawn: Chart) -> List<Round> {
-  drawn.marks.map(mark => Round {
-    name: mark.body.title,
-    center: mark.center,
-    radius: F64(mark.reach()),
-  })
-}
-
-fn bright_stars_on(drawn: Chart) -> List<Round> {
-  drawn.dots.filter(dot => dot.star.magnitude <= 4.5).map(dot => Round {
-    name: dot.star.name,
-    center: dot.center,
-    radius: F64(dot.radius.units) / 10.0,
-  })
-}
-
-fn Round.gap_to(self, letters: Letters) -> F64 {
-  letters.distance_to(F64(@center.x), F64(@center.y)) - @radius
-}
-
-// Each name with no pointer that's nearer to another body or bright star than to its own.
-fn misread_dots(drawn: Chart) -> List<Text> {
-  rounds = bodies_on(drawn) + bright_stars_on(drawn)
-  labels.for_chart(drawn).filter_map(name => {
-    if name.style is not :star_name | :body_name or name.pointer is not none { return none }
-    letters = letters_of(name)
-    own = rounds.first_where(round => round.name == name.text) else panic("it's drawn")
-    other = try rounds.first_where(round => round.gap_to(letters) < own.gap_to(letters) - rounding)
-    "{name.text} is by {other.name}"
-  })
-}
-
-fn has_names(drawn: Chart, names: [Str]) -> Bool {
-  printed = labels.for_chart(drawn)
-  names.all(name => printed.count(label => label.text == name) == 1)
-}
-
-const leo_stars = """
-  Epsilon Leo 09h45m51.1s +23d46m27s 3.0
-  Rasalas     09h52m45.8s +26d00m25s 3.9
-  Adhafera    10h16m41.4s +23d25m02s 3.4
-  Algieba     10h19m58.4s +19d50m29s 2.0
-  Eta Leo     10h07m20.0s +16d45m46s 3.5
-  Regulus     10h08m22.3s +11d58m02s 1.4
-  Chertan     11h14m14.4s +15d25m46s 3.3
-  Denebola    11h49m03.6s +14d34m19s 2.1
-  Zosma       11h14m06.5s +20d31m25s 2.6
-  """
-
-const leo = "Leo: Epsilon Leo, Rasalas, Adhafera, Algieba, Eta Leo, Regulus, Chertan, Denebola, "
-  + "Zosma, Algieba"
 
 const taurus_stars = """
   Tianguan   05h37m38.7s +21d08m33s 3.0
@@ -164,40 +80,6 @@ test "rounding doesn't leave the Moon's name a hair nearer to a star" {
   expect misread_dots(drawn) == []
 }
 
-// One of the places in a patch that's 1,600 across, which is the width of two or three names.
-type Offset = Int where -40 <= it <= 40
-data Spot { across: Offset, down: Offset }
-
-fn Spot.point(self) -> Point {
-  x = F64(3000 + 20 * @across)
-  y = F64(20 * @down)
-  disc.polar(x.hypot(y).to_int() else panic("it's finite"), (-x).atan2(-y).to_degrees())
-}
-
-type Tenths = Int where -50 <= it <= 50
-
-const star_names = ["Ain", "Rigil Kentaurus", "Vega", "WEZEN", "Вега", "illi", "Gomeisa", "Algol"]
-
-// A chart with nothing but these stars and bodies, as many of them as there are names for.
-fn huddle(star_spots: [(Spot, Tenths)], body_spots: [(Spot, Tenths)]) -> Chart {
-  var drawn = chart_of(helpers.march_evening(), has_planets: true)
-  direction = drawn.marks[0].direction
-  for i, (spot, tenths) in star_spots.first_items(star_names.size) {
-    drawn.dots.push(dot_at(spot.point(), Magnitude.units(tenths), star_names[i]))
-  }
-
-  drawn.marks.clear()
-  for i, (spot, tenths) in body_spots.first_items(Body.all.size) {
-    body = Body.all[Body.all.size - 1 - i]
-    magnitude: Magnitude? = if body is :sun | :moon { none } else { Magnitude.units(tenths) }
-    radius = magnitude.map(magnitudes.dot_radius) else marks.disc_radius
-    drawn.marks.push(Mark { body, direction, magnitude, center: spot.point(), radius })
-  }
-
-  drawn.marks.sort_by(mark => -mark.radius)
-  drawn
-}
-
 test "in any huddle of stars and bodies, each is the nearest to its name" (
   star_spots: List<(Spot, Tenths)>,
   body_spots: List<(Spot, Tenths)>,
@@ -207,7 +89,7 @@ test "in any huddle of stars and bodies, each is the nearest to its name" (
 
 // Whether the name could go just above or below its star's dot, or just beside it, with a good
 // margin from every other dot.
-fn has_place_beside(own: Round, others: [Round]) -> Bool {
+fn has_place_beside(own: Circle, others: [Circle]) -> Bool {
   name = Label { text: own.name, style: :star_name, x: own.center.x, y: own.center.y }
   centered = letters_of(name)
   across = (own.radius + 60.0 + (centered.right - centered.left) / 2.0).to_int_clamped(0, 10_000)
@@ -247,44 +129,6 @@ test "a name gives way to a star of magnitude 4.5, and not to a fainter one" {
     == labels.for_chart(huddle(alone, []))
   expect labels.for_chart(huddle(alone + [(above_name, 45)], []))
     != labels.for_chart(huddle(alone, []))
-}
-
-// The least value of a function that falls and then rises, between 0 and 1.
-fn least(value_at: fn(F64) -> F64) -> F64 {
-  var low = 0.0, high = 1.0
-  for _ in 0..30 {
-    third = (high - low) / 3.0
-    if value_at(low + third) < value_at(high - third) { high -= third } else { low += third }
-  }
-
-  value_at(low)
-}
-
-fn gap_to_figure(letters: Letters, figure: Outline) -> F64 {
-  var gap = F64.infinity()
-  for path in figure.paths {
-    for i in 1..path.size {
-      (x, y) = (F64(path[i].x), F64(path[i].y))
-      (across, down) = (F64(path[i - 1].x) - x, F64(path[i - 1].y) - y)
-      if letters.distance_to(x, y) - across.hypot(down) > gap { continue }
-      gap = min(gap, least(along => letters.distance_to(x + across * along, y + down * along)))
-    }
-  }
-
-  gap
-}
-
-// Each figure's name that's nearer to another figure's lines than to its own.
-fn misread_figures(drawn: Chart) -> List<Text> {
-  labels.for_chart(drawn).filter_map(name => {
-    if name.style is not :figure_name { return none }
-    letters = letters_of(name)
-    own = drawn.outlines.first_where(figure => figure.name == name.text) else panic("it's drawn")
-    gap = gap_to_figure(letters, own)
-    other =
-      try drawn.outlines.first_where(figure => gap_to_figure(letters, figure) < gap - rounding)
-    "{name.text} is by {other.name}"
-  })
 }
 
 const serpent_stars = """
@@ -442,14 +286,14 @@ test "a figure that's wrapped around another is named beside its own lines" {
 }
 
 // Whether the line's ink, which is 10 wide, is on any part of it.
-fn Round.is_touched_by(self, line: Line) -> Bool {
+fn Circle.is_touched_by(self, line: Line) -> Bool {
   (x, y) = (F64(line.x1 - @center.x), F64(line.y1 - @center.y))
   (across, down) = (F64(line.x2 - line.x1), F64(line.y2 - line.y1))
   least(along => (x + across * along).hypot(y + down * along)) < @radius + 5.0 - rounding
 }
 
 // Each body that has a pointer, with the other bodies that its pointer touches.
-fn pointers_on(drawn: Chart) -> List<(Round, List<Text>)> {
+fn pointers_on(drawn: Chart) -> List<(Circle, List<Text>)> {
   rounds = bodies_on(drawn)
   labels.for_chart(drawn).filter_map(name => {
     pointer = try name.pointer
@@ -467,7 +311,7 @@ test "the pointers of Mercury and Jupiter touch no other body" {
 }
 
 // A line out from the body's dot, or from just inside its disc, to this distance from its center.
-fn Round.ray(self, degrees: Int, length: F64) -> Line {
+fn Circle.ray(self, degrees: Int, length: F64) -> Line {
   (x, y) = (F64(degrees).to_radians().cos(), F64(degrees).to_radians().sin())
   [x1, y1, x2, y2] = [x * length, y * length, x * (@radius - 60.0), y * (@radius - 60.0)].map(
     offset => offset.round().to_int() else panic("it's finite")
@@ -476,9 +320,9 @@ fn Round.ray(self, degrees: Int, length: F64) -> Line {
 }
 
 // The fewest other bodies that are in any wedge of 6° around this one, if it has room for a name.
-fn fewest_in_the_way(own: Round, drawn: Chart) -> Int {
+fn fewest_in_the_way(own: Circle, drawn: Chart) -> Int {
   // A way out has to be clear by more than the rounding of its end, and of a pointer's.
-  widened = bodies_on(drawn).map(body => Round { ..body, radius: body.radius + 3.0 * rounding })
+  widened = bodies_on(drawn).map(body => Circle { ..body, radius: body.radius + 3.0 * rounding })
   others = widened.filter(other => other.name != own.name)
   var fewest = others.size
   for degrees in 0..360 by 3 {
