@@ -9,6 +9,7 @@ import ./marks { Mark }
 import ./nearness { Letters, Round }
 import ./page { Page, dot_round, mark_round }
 import ./parts
+import ./pointers
 
 pub table Style | font_size: Int {
   cardinal      | 520
@@ -46,10 +47,6 @@ table Cardinal | letter: Str | azimuth: F64 {
 }
 
 const cardinal_distance = 9400
-
-// A pointer goes this far into its body's mark, which is through a planet's ring to its dot.
-const pointer_depth = 60
-pub const pointer_width = 10
 
 // The first-magnitude stars are named.
 const faintest_named: Magnitude = 1.5
@@ -121,7 +118,7 @@ spec fn are_names_of(names: [Label], drawn: [Mark]) -> Bool {
   }
 }
 
-fn name_bodies(drawn: [Mark], edit page: Page) -> List<Label> {
+pub fn name_bodies(drawn: [Mark], edit page: Page) -> List<Label> {
   claim are_names_of(result, drawn)
 
   var names = List<Label>()
@@ -166,50 +163,13 @@ fn name_figures(outlines: [Outline], edit page: Page) -> List<Label> {
   names
 }
 
-// Beside the body if a place there will do. Otherwise it takes a clear place, if there is one,
-// whose pointer touches the fewest other bodies. Of those it takes the nearest, and one whose
-// pointer would strike through other lettering is a last resort.
+// Beside the body if a place there will do, and otherwise with a pointer.
 fn place_body_name(mark: Mark, others: [Mark], edit page: Page, may_cover: Ink) -> Label? {
   claim if result is some(name) { name.style is :body_name and name.text == mark.body.title }
 
-  name = Label { text: mark.body.title, style: :body_name, x: mark.center.x, y: mark.center.y }
+  name = Label { text: mark.body.title, style: :body_name, x: 0, y: 0 }
   if place_beside(name, mark_round(mark), edit page, may_cover) is some(placed) { return placed }
-
-  area = name.area()
-  places = layout.moves_from(name.x, name.y).map(((across, down)) => area.moved(across, down))
-  clear = page.clear_among(places, may_cover)
-  choices = clear.flat_map(at => pointers_to(mark, at).map(line => (at, line)))
-  (place, pointer) = try choices.min_by(((_, line)) => {
-    (touched_by(line, others), page.caption_and_names.any(other => line.crosses(other)))
-  })
-
-  Label { ..name, x: place.x, y: place.y, pointer }
-}
-
-// How many of these bodies a pointer crosses or ends on.
-fn touched_by(pointer: Line?, drawn: [Mark]) -> Int {
-  line = pointer else return 0
-  drawn.count(mark => {
-    line.distance_to(mark.center.x, mark.center.y) <= F64(mark.reach() + pointer_width / 2)
-  })
-}
-
-// From the nearest point of a name's area, which is clear of the mark. A name that's above or below
-// the mark may also point from near either end, which can get around a body by the rim.
-fn pointers_to(mark: Mark, name: Area) -> List<Line> {
-  x = mark.center.x.clamp(name.x - name.half_width, name.x + name.half_width)
-  y = mark.center.y.clamp(name.y - name.half_height, name.y + name.half_height)
-  if y == mark.center.y { return [pointer_from(x, y, mark)] }
-  to_end = name.half_width * 2 / 3
-  [x, name.x - to_end, name.x + to_end].map(start => pointer_from(start, y, mark))
-}
-
-// Toward the mark's center.
-fn pointer_from(x1: Int, y1: Int, mark: Mark) -> Line {
-  Point { x, y } = mark.center
-  distance = ((x1 - x).pow(2) + (y1 - y).pow(2)).isqrt()
-  short_by = mark.reach() - pointer_depth
-  Line { x1, y1, x2: x + (x1 - x) * short_by / distance, y2: y + (y1 - y) * short_by / distance }
+  pointers.place(name, mark, others, page, may_cover)
 }
 
 // If none of the usual places will do, the name makes do with less room, anywhere around its dot.

@@ -7,9 +7,9 @@ import ./checks {
 }
 import ./coordinates { Declination, RightAscension }
 import ./figures { Figure, Segment }
-import ./helpers { PlanetSecond, january_evening, north_pole, observer_at, utc }
+import ./helpers { PlanetSecond, january_evening, north_pole, observer_at }
 import ./skies { chart_of, crowded, dot_at, sample_chart, sample_chart_with_planets }
-import ./sky { Observer }
+import ./sky
 
 test "the figures and the brightest stars that are up are named" {
   names = for_chart(sample_chart(january_evening(51.48, 0.0))).map(label => label.text)
@@ -111,75 +111,6 @@ test "the caption and the names are clear of any stars and lines that are near i
   expect_all_lettering_clear(drawn)
 }
 
-fn expect_no_pointer_through_lettering(drawn: Chart) {
-  placed = for_chart(drawn).filter(label => label.style is not :cardinal)
-  for i, name in placed {
-    Line { x1, y1, x2, y2 } = name.pointer else continue
-    var struck = Set<Int>()
-    for percent in 0..=100 {
-      ink = spot(x1 + (x2 - x1) * percent / 100, y1 + (y2 - y1) * percent / 100, 0)
-      for j, other in placed {
-        if j != i and overlap(ink, other.area()) { struck.add(j) }
-      }
-    }
-
-    expect struck.all(j => j < i)
-    expect struck.is_empty() or is_hemmed_in(name, placed[..i], drawn)
-  }
-}
-
-// Whether every way around the earlier lettering would take the name's pointer over more bodies.
-fn is_hemmed_in(name: Label, earlier: [Label], drawn: Chart) -> Bool {
-  mark = drawn.marks.first_where(own => own.body.title == name.text) else panic("it's drawn")
-  others = drawn.marks.filter(other => other.body != mark.body)
-  var page = Page {}
-  for label in cardinal_points() + earlier { page.add(label) }
-  for body in drawn.marks { page.layout.ink(mark_round(body).area(), :bodies) }
-  for dot in drawn.dots { page.layout.ink(dot_round(dot).area(), :stars_and_lines) }
-  for path in drawn.outlines.flat_map(outline => outline.paths) {
-    page.layout.ink_path(path, :stars_and_lines)
-  }
-
-  centered = Area { ..name.area(), x: mark.center.x, y: mark.center.y }
-  layout.moves_from(centered.x, centered.y).all(((across, down)) => {
-    place = centered.moved(across, down)
-    if not page.layout.is_clear(place) { return true }
-    pointers_to(mark, place).all(pointer => {
-      earlier.any(other => pointer.crosses(other.area()))
-        or touched_by(pointer, others) > touched_by(name.pointer, others)
-    })
-  })
-}
-
-test "a pointer that's hemmed in crosses a name, and not a body" {
-  observer = Observer { latitude: 39.74, longitude: 21.02, time: utc("1997-12-28T17:00:00Z") }
-  drawn = sample_chart_with_planets(observer)
-  names = body_names_of(drawn)
-  uranus = names.first_where(name => name.text == "Uranus")?.pointer else panic("it has a pointer")
-  expect touched_by(uranus, drawn.marks.filter(mark => mark.body is not :uranus)) == 0
-  expect names.any(name => name.text == "Mars" and uranus.crosses(name.area()))
-  expect_no_pointer_through_lettering(drawn)
-}
-
-test "a pointer goes around the names of the bodies beside its own" {
-  (latitude, longitude, time) = each(
-    (67.38, -31.59, "1914-04-18T09:35:04Z"),
-    (77.29, 75.04, "1908-06-15T11:18:11Z"),
-    (35.3, 149.47, "1981-10-03T07:38:37Z"),
-  )
-  drawn = sample_chart_with_planets(Observer { latitude, longitude, time: utc(time) })
-  expect_each_body_named(drawn)
-  expect_no_pointer_through_lettering(drawn)
-}
-
-test "a name isn't printed on a line, even if no clear place lets its pointer miss another body" {
-  (latitude, longitude, time) =
-    each((0.0, 72.0, "1970-01-01T00:00:00Z"), (54.3, -29.78, "1954-01-05T13:00:00Z"))
-  drawn = sample_chart_with_planets(Observer { latitude, longitude, time: utc(time) })
-  expect_each_body_named(drawn)
-  expect_all_lettering_clear(drawn)
-}
-
 test "with the planets and the samples, all lettering is clear at any site and time" (
   latitude: sky.Latitude,
   longitude: sky.Longitude,
@@ -191,7 +122,6 @@ test "with the planets and the samples, all lettering is clear at any site and t
   expect_all_lettering_clear(drawn)
   expect_lettering_clear_of_bodies(drawn)
   expect_each_body_named(drawn)
-  expect_no_pointer_through_lettering(drawn)
 }
 
 test "bodies in one place are both named" {
@@ -215,21 +145,6 @@ test "a body is named before a star that wants the same place" {
   wanted = for_chart(Chart { ..empty, marks: [], dots: [dot, other] }).last() else panic("lettered")
   expect wanted.text == "Spot" and overlap(usual[0].area(), wanted.area())
   expect body_names_of(Chart { ..empty, dots: [dot, other] }) == usual
-}
-
-test "with no room beside its body, a name takes the nearest clear place, however far that is" {
-  mark = sample_chart_with_planets(helpers.march_evening()).marks[0]
-  var page = Page {}
-  page.layout.ink(Area { x: 1000, y: 0, half_width: 9000, half_height: 10_000 }, :stars_and_lines)
-  name = place_body_name(mark, [], edit page, :nothing) else panic("the far east is clear")
-
-  // The Moon is at (4477, 659). Its name is 640 wide, and the ink ends at -8000.
-  expect (name.x, name.y) == (-8400, 700)
-  expect name.pointer == Line { x1: -8400 + name.area().half_width, y1: 659, x2: 4163, y2: 659 }
-
-  // It still goes there if no pointer could get around the lettering.
-  page.caption_and_names.push(Area { x: 0, y: 0, half_width: 100, half_height: 10_000 })
-  expect place_body_name(mark, [], edit page, :nothing) == name
 }
 
 test "with no clear place anywhere, a body is still named, near it and clear of other lettering" (

@@ -1,15 +1,12 @@
 import ./chart { Chart, Dot, Outline }
 import ./helpers { PlanetSecond, london, observer_at, utc }
 import ./labels { Label }
-import ./layout { Line }
-import ./marks { Mark }
 import ./reader {
-  Circle, bodies_on, bright_stars_on, gap_to_figure, has_names, least, letters_of, misread_dots,
-  misread_figures, rounding,
+  Circle, bright_stars_on, gap_to_figure, has_names, letters_of, misread_dots, misread_figures,
 }
 import ./skies {
-  Spot, Tenths, chart_of, crowded, dot_at, huddle, leo, leo_stars, sample_chart_with_planets,
-  sample_figures, sample_stars,
+  Spot, Tenths, chart_of, dot_at, huddle, leo, leo_stars, sample_chart_with_planets, sample_figures,
+  sample_stars,
 }
 import ./sky { Observer }
 
@@ -283,115 +280,4 @@ test "a figure that's wrapped around another is named beside its own lines" {
   drawn = chart_of(london("2027-01-07T21:00:00Z"), sample_stars, sample_figures + hexagon)
   expect has_names(drawn, ["Winter Hexagon", "Orion"])
   expect misread_figures(drawn) == []
-}
-
-// Whether the line's ink, which is 10 wide, is on any part of it.
-fn Circle.is_touched_by(self, line: Line) -> Bool {
-  (x, y) = (F64(line.x1 - @center.x), F64(line.y1 - @center.y))
-  (across, down) = (F64(line.x2 - line.x1), F64(line.y2 - line.y1))
-  least(along => (x + across * along).hypot(y + down * along)) < @radius + 5.0 - rounding
-}
-
-// Each body that has a pointer, with the other bodies that its pointer touches.
-fn pointers_on(drawn: Chart) -> List<(Circle, List<Text>)> {
-  rounds = bodies_on(drawn)
-  labels.for_chart(drawn).filter_map(name => {
-    pointer = try name.pointer
-    own = rounds.first_where(round => round.name == name.text) else panic("it's drawn")
-    touched = rounds.filter(other => other.name != own.name and other.is_touched_by(pointer))
-    (own, touched.map(other => other.name))
-  })
-}
-
-test "the pointers of Mercury and Jupiter touch no other body" {
-  drawn = chart_of(london("2027-08-20T19:00:00Z"), leo_stars, leo, has_planets: true)
-  expect pointers_on(drawn).flat_map(((_, touched)) => touched) == []
-  expect misread_dots(drawn) == []
-  expect has_names(drawn, ["Sun", "Mercury", "Venus", "Mars", "Jupiter"])
-}
-
-// A line out from the body's dot, or from just inside its disc, to this distance from its center.
-fn Circle.ray(self, degrees: Int, length: F64) -> Line {
-  (x, y) = (F64(degrees).to_radians().cos(), F64(degrees).to_radians().sin())
-  [x1, y1, x2, y2] = [x * length, y * length, x * (@radius - 60.0), y * (@radius - 60.0)].map(
-    offset => offset.round().to_int() else panic("it's finite")
-  ) else panic("there are four")
-  Line { x1: @center.x + x1, y1: @center.y + y1, x2: @center.x + x2, y2: @center.y + y2 }
-}
-
-// The fewest other bodies that are in any wedge of 6° around this one, if it has room for a name.
-fn fewest_in_the_way(own: Circle, drawn: Chart) -> Int {
-  // A way out has to be clear by more than the rounding of its end, and of a pointer's.
-  widened = bodies_on(drawn).map(body => Circle { ..body, radius: body.radius + 3.0 * rounding })
-  others = widened.filter(other => other.name != own.name)
-  var fewest = others.size
-  for degrees in 0..360 by 3 {
-    room = own.ray(degrees, 4000.0)
-    if F64(room.x1).hypot(F64(room.y1)) > 8500.0 { continue }
-    wedge = [-3, -2, -1, 0, 1, 2, 3].map(turn => own.ray(degrees + turn, 20_000.0))
-    fewest = min(fewest, others.count(other => wedge.any(ray => other.is_touched_by(ray))))
-  }
-
-  fewest
-}
-
-// Each pointer that touches more bodies than it has to.
-fn misleading_pointers(drawn: Chart) -> List<Text> {
-  pointers_on(drawn).filter_map(((own, touched)) => {
-    if touched.is_empty() or touched.size <= fewest_in_the_way(own, drawn) { return none }
-    "{own.name}'s touches {touched.join(" and ")}"
-  })
-}
-
-test "with the samples, a pointer touches as few bodies as it can, at any site and time" (
-  latitude: sky.Latitude,
-  longitude: sky.Longitude,
-  second: PlanetSecond,
-) {
-  drawn = sample_chart_with_planets(observer_at(latitude, longitude, second))
-  expect misleading_pointers(drawn) == []
-}
-
-test "in any huddle of stars and bodies, a pointer touches as few bodies as it can" (
-  star_spots: List<(Spot, Tenths)>,
-  body_spots: List<(Spot, Tenths)>,
-) {
-  set_time_limit(120s)
-  expect misleading_pointers(huddle(star_spots, body_spots)) == []
-}
-
-test "a planet on the Sun's disc has a pointer that touches the Sun alone" {
-  drawn = chart_of(london("2027-08-20T12:00:00Z"), has_planets: true)
-  sun = drawn.marks[0]
-  on_disc = Chart {
-    ..drawn,
-    marks: drawn.marks.map(mark => if mark.body is :mercury {
-      Mark { ..mark, center: sun.center }
-    } else {
-      mark
-    }),
-  }
-
-  expect pointers_on(on_disc).any(((own, touched)) => own.name == "Mercury" and touched == ["Sun"])
-}
-
-test "a name goes to a further gap in the stars, if a body is in the way to the nearest" {
-  planets = [(Spot { across: 0, down: 0 }, Tenths(0)), (Spot { across: 18, down: 0 }, Tenths(-40))]
-  var drawn = crowded(huddle([], planets))
-
-  // There's a gap in the west, beyond the brighter planet, and a further one in the east.
-  drawn.dots.retain(dot => dot.center.x.abs() < max(5100, 12 * dot.center.y.abs()))
-
-  names = labels.for_chart(drawn).filter(label => label.style is :body_name)
-  expect names[0].text == "Uranus" and names[0].x > 5000
-  expect names[1].text == "Neptune" and names[1].x < -5000
-  expect pointers_on(drawn).flat_map(((_, touched)) => touched) == []
-}
-
-test "a pointer gets around the Sun, to a planet that's between it and the rim" {
-  (latitude, longitude, time) =
-    each((22.02, -152.36, "1997-03-12T17:00:00Z"), (48.63, -164.1, "1925-04-20T05:00:00Z"))
-  pointers =
-    pointers_on(sample_chart_with_planets(Observer { latitude, longitude, time: utc(time) }))
-  expect not pointers.is_empty() and pointers.all(((_, touched)) => touched.is_empty())
 }

@@ -14,6 +14,7 @@ import ./labels { Label, Style }
 import ./layout { Line }
 import ./marks { Mark }
 import ./moon { Phase }
+import ./pointers
 import ./sky { Direction }
 import ./wording
 
@@ -144,7 +145,7 @@ fn runs_from_the_right(text: Str) -> Bool {
 
 fn pointer_markup(label: Label) -> Html {
   Line { x1, y1, x2, y2 } = label.pointer else return ""
-  "<line x1=\"{x1}\" y1=\"{y1}\" x2=\"{x2}\" y2=\"{y2}\" stroke=\"#444444\" stroke-width=\"{labels.pointer_width}\"/>\n"
+  "<line x1=\"{x1}\" y1=\"{y1}\" x2=\"{x2}\" y2=\"{y2}\" stroke=\"#444444\" stroke-width=\"{pointers.width}\"/>\n"
 }
 
 // The pen is lifted to the path's first point, and draws a line to each of the others in turn.
