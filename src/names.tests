@@ -1,12 +1,17 @@
 import ./chart { Chart, Dot, Outline }
-import ./helpers { PlanetSecond, london, observer_at, utc }
-import ./labels { Label }
+import ./checks {
+  body_names_of, bright_spots, distance_from, expect_all_lettering_clear, expect_each_body_named,
+  expect_lettering_clear_of_bodies, expect_no_overlaps, overlap, spot,
+}
+import ./disc
+import ./helpers { PlanetSecond, january_evening, london, observer_at, utc }
+import ./labels { Label, for_chart }
 import ./reader {
   Circle, bright_stars_on, gap_to_figure, has_names, letters_of, misread_dots, misread_figures,
 }
 import ./skies {
-  Spot, Tenths, chart_of, dot_at, huddle, leo, leo_stars, sample_chart_with_planets, sample_figures,
-  sample_stars,
+  Spot, Tenths, chart_of, crowded, dot_at, huddle, leo, leo_stars, sample_chart,
+  sample_chart_with_planets, sample_figures, sample_stars,
 }
 import ./sky { Observer }
 
@@ -20,6 +25,169 @@ const taurus_stars = """
   """
 
 const taurus = "Taurus: Tianguan, Aldebaran, Gamma Tau, Ain, Elnath\nTaurus: Gamma Tau, Lambda Tau"
+
+const serpent_stars = """
+  Rasalhague  17h34m56.1s +12d33m36s 2.1
+  Kappa Oph   16h57m40.1s +09d22m30s 3.2
+  Yed Prior   16h14m20.7s -03d41m40s 2.7
+  Zeta Oph    16h37m09.5s -10d34m02s 2.6
+  Sabik       17h10m22.7s -15d43m30s 2.4
+  Cebalrai    17h43m28.4s +04d34m02s 2.8
+  Beta Ser    15h46m11.3s +15d25m19s 3.7
+  Gamma Ser   15h56m27.2s +15d39m42s 3.9
+  Kappa Ser   15h48m44.4s +18d08m30s 4.1
+  Delta Ser   15h34m48.1s +10d32m20s 3.8
+  Unukalhai   15h44m16.1s +06d25m32s 2.6
+  Epsilon Ser 15h50m49.0s +04d28m40s 3.7
+  Mu Ser      15h49m37.2s -03d25m49s 3.5
+  Xi Ser      17h37m35.2s -15d23m55s 3.5
+  Eta Ser     18h21m18.6s -02d53m56s 3.3
+  Alya        18h56m13.2s +04d12m13s 4.6
+  """
+
+const ophiuchus =
+  "Ophiuchus: Rasalhague, Kappa Oph, Yed Prior, Zeta Oph, Sabik, Cebalrai, Rasalhague\n"
+
+const serpens = """
+  Serpens: Beta Ser, Gamma Ser, Kappa Ser, Beta Ser, Delta Ser, Unukalhai, Epsilon Ser, Mu Ser
+  Serpens: Xi Ser, Eta Ser, Alya
+  """
+
+fn serpent_chart(figure_list: Str) -> Chart {
+  los_angeles = Observer { latitude: 34.12, longitude: -118.3, time: utc("2027-07-15T05:00:00Z") }
+  chart_of(los_angeles, serpent_stars, figure_list)
+}
+
+table FigureName | text: Str {
+  leo            | "Leo"
+  cygnus         | "Cygnus"
+  corona         | "Corona Borealis"
+  orion          | "Орион"
+}
+
+// A star in a patch of sky that's 36° across. There are few of them, so figures often share some.
+type Step = Int where 0 <= it <= 6
+data Node { across: Step, down: Step }
+
+fn Node.name(self) -> Text { "Star {@across} {@down}" }
+
+fn tangle(lines: [(FigureName, Node, Node)]) -> Chart {
+  var star_list = ""
+  for across in 0..=6 {
+    for down in 0..=6 {
+      minutes = 24 * across
+      right_ascension = "0{minutes / 60}h{(minutes % 60).zero_pad(2)}m00.0s"
+      declination = "+{(6 * down + 1).zero_pad(2)}d00m00s"
+      star_list.add("{Node { across, down }.name()} {right_ascension} {declination} 5.0\n")
+    }
+  }
+
+  strokes = lines.map(((figure, start, end)) => "{figure.text}: {start.name()}, {end.name()}")
+  chart_of(london("2027-01-07T18:00:00Z"), star_list, strokes.join("\n"))
+}
+
+// Whether the name could go just above or below its star's dot, or just beside it, with a good
+// margin from every other dot.
+fn has_place_beside(own: Circle, others: [Circle]) -> Bool {
+  name = Label { text: own.name, style: :star_name, x: own.center.x, y: own.center.y }
+  centered = letters_of(name)
+  across = (own.radius + 60.0 + (centered.right - centered.left) / 2.0).to_int_clamped(0, 10_000)
+  down = (own.radius + 160.0).to_int_clamped(0, 10_000)
+  var moves: List<(Int, Int)> = [(across, 0), (-across, 0)]
+  for slide in -across / 2..=across / 2 by 20 { moves.append([(slide, down), (slide, -down)]) }
+  moves.any(((right, below)) => {
+    letters = letters_of(Label { ..name, x: name.x + right, y: name.y + below })
+    others.all(other => other.gap_to(letters) > own.gap_to(letters) + 120.0)
+  })
+}
+
+type FaintTenths = Int where 16 <= it <= 45
+
+// Which things are named, and what their names keep clear of.
+
+test "the figures and the brightest stars that are up are named" {
+  names = for_chart(sample_chart(january_evening(51.48, 0.0))).map(label => label.text)
+  expect ["Orion", "Ursa Major", "Sirius", "Capella"].all(name => names.has(name))
+  expect not ["Scorpius", "Antares", "Bellatrix"].any(name => names.has(name))
+}
+
+test "no name covers a line, or a dot of magnitude 4.5 or brighter" {
+  drawn = sample_chart(january_evening(each(-33.9, 51.48), each(-60.0, 90.0)))
+  points = drawn.outlines.flat_map(outline => outline.paths.flat_map(path => path))
+  inked = points.map(point => spot(point.x, point.y, 0)) + bright_spots(drawn)
+  for label in for_chart(drawn).filter(label => label.style is :star_name | :figure_name) {
+    area = label.area()
+    expect not inked.any(ink => overlap(ink, area))
+  }
+}
+
+test "a star of magnitude 1.5 is named beside its own dot, and a fainter one isn't named" {
+  star_list = "Bright 03h00m00.0s +40d00m00s 1.5\nFaint 15h00m00.0s +40d00m00s 1.6"
+  drawn = chart_of(january_evening(90.0, 0.0), star_list)
+  names = for_chart(drawn).filter(label => label.style is :star_name)
+  expect names.map(label => label.text) == ["Bright"]
+  expect overlap(names[0].area(), spot(drawn.dots[0].center.x, drawn.dots[0].center.y, 150))
+}
+
+test "a name that's too long for the chart is left out, but its star isn't" {
+  star_list = "{"x".repeat(500)} 00h00m00.0s +80d00m00s 0"
+  drawn = chart_of(january_evening(90.0, 0.0), star_list)
+  expect drawn.dots.size == 1 and not for_chart(drawn).any(label => label.style is :star_name)
+}
+
+test "a name in capitals doesn't run into its own dot" {
+  star_list = "PROCYON 07h39m18.1s +45d13m30s 0.4"
+  drawn = chart_of(january_evening(90.0, 0.0), star_list)
+  dot = drawn.dots[0]
+  name = for_chart(drawn).filter(label => label.style is :star_name)[0]
+
+  // In Helvetica and in Arial, the name is 5.06 times as wide as the font's size.
+  half_width = name.style.font_size * 506 / 100 / 2
+  expect name.y == dot.center.y
+  expect (name.x - dot.center.x).abs() > half_width + dot.radius.to_int(:up)
+}
+
+test "bodies in one place are both named" {
+  (observer, first, second) =
+    each((helpers.conjunction(), "Jupiter", "Saturn"), (helpers.eclipse(), "Sun", "Moon"))
+  drawn = each(sample_chart_with_planets(observer), chart_of(observer, has_planets: true))
+  expect Set.of(body_names_of(drawn).map(name => name.text))
+    .has_all(Set.of(["{first}", "{second}"]))
+  expect_each_body_named(drawn)
+  expect_all_lettering_clear(drawn)
+}
+
+test "a body is named before a star that wants the same place" {
+  empty = chart_of(helpers.march_evening(), faintest: -2.6, has_planets: true)
+  usual = body_names_of(empty)
+
+  // The Moon's name is to its right. This star's would go over it, since a dot is on its other
+  // side.
+  dot = dot_at(disc.polar(5937, 263.6), 1.0)
+  other = dot_at(disc.polar(6334, 264.0), 2.0)
+  wanted = for_chart(Chart { ..empty, marks: [], dots: [dot, other] }).last() else panic("lettered")
+  expect wanted.text == "Spot" and overlap(usual[0].area(), wanted.area())
+  expect body_names_of(Chart { ..empty, dots: [dot, other] }) == usual
+}
+
+test "with no clear place anywhere, a body is still named, near it and clear of other lettering" (
+  latitude: sky.Latitude,
+  longitude: sky.Longitude,
+  second: PlanetSecond,
+) {
+  set_time_limit(120s)
+  observer = observer_at(latitude, longitude, second)
+  drawn = crowded(chart_of(observer, has_planets: true))
+  expect_each_body_named(drawn)
+  expect_lettering_clear_of_bodies(drawn)
+  placed = for_chart(drawn)
+  expect_no_overlaps(placed)
+  for i, name in placed.filter(label => label.style is :body_name) {
+    expect distance_from(drawn.marks[i], name.x, name.y) < 2000.0
+  }
+}
+
+// Which star or body a name is nearest to.
 
 test "Mars isn't named above Jupiter" {
   drawn = chart_of(london("2027-03-29T22:00:00Z"), leo_stars, leo, has_planets: true)
@@ -84,23 +252,6 @@ test "in any huddle of stars and bodies, each is the nearest to its name" (
   expect misread_dots(huddle(star_spots, body_spots)) == []
 }
 
-// Whether the name could go just above or below its star's dot, or just beside it, with a good
-// margin from every other dot.
-fn has_place_beside(own: Circle, others: [Circle]) -> Bool {
-  name = Label { text: own.name, style: :star_name, x: own.center.x, y: own.center.y }
-  centered = letters_of(name)
-  across = (own.radius + 60.0 + (centered.right - centered.left) / 2.0).to_int_clamped(0, 10_000)
-  down = (own.radius + 160.0).to_int_clamped(0, 10_000)
-  var moves: List<(Int, Int)> = [(across, 0), (-across, 0)]
-  for slide in -across / 2..=across / 2 by 20 { moves.append([(slide, down), (slide, -down)]) }
-  moves.any(((right, below)) => {
-    letters = letters_of(Label { ..name, x: name.x + right, y: name.y + below })
-    others.all(other => other.gap_to(letters) > own.gap_to(letters) + 120.0)
-  })
-}
-
-type FaintTenths = Int where 16 <= it <= 45
-
 test "a star's name is only left out if no place beside it will do" (
   spots: List<(Spot, FaintTenths)>,
 ) {
@@ -122,43 +273,11 @@ test "of two stars in one place, the brighter is named, and both are if they're 
 test "a name gives way to a star of magnitude 4.5, and not to a fainter one" {
   alone = [(Spot { across: 0, down: 0 }, Tenths(10))]
   above_name = Spot { across: 16, down: -9 }
-  expect labels.for_chart(huddle(alone + [(above_name, 46)], []))
-    == labels.for_chart(huddle(alone, []))
-  expect labels.for_chart(huddle(alone + [(above_name, 45)], []))
-    != labels.for_chart(huddle(alone, []))
+  expect for_chart(huddle(alone + [(above_name, 46)], [])) == for_chart(huddle(alone, []))
+  expect for_chart(huddle(alone + [(above_name, 45)], [])) != for_chart(huddle(alone, []))
 }
 
-const serpent_stars = """
-  Rasalhague  17h34m56.1s +12d33m36s 2.1
-  Kappa Oph   16h57m40.1s +09d22m30s 3.2
-  Yed Prior   16h14m20.7s -03d41m40s 2.7
-  Zeta Oph    16h37m09.5s -10d34m02s 2.6
-  Sabik       17h10m22.7s -15d43m30s 2.4
-  Cebalrai    17h43m28.4s +04d34m02s 2.8
-  Beta Ser    15h46m11.3s +15d25m19s 3.7
-  Gamma Ser   15h56m27.2s +15d39m42s 3.9
-  Kappa Ser   15h48m44.4s +18d08m30s 4.1
-  Delta Ser   15h34m48.1s +10d32m20s 3.8
-  Unukalhai   15h44m16.1s +06d25m32s 2.6
-  Epsilon Ser 15h50m49.0s +04d28m40s 3.7
-  Mu Ser      15h49m37.2s -03d25m49s 3.5
-  Xi Ser      17h37m35.2s -15d23m55s 3.5
-  Eta Ser     18h21m18.6s -02d53m56s 3.3
-  Alya        18h56m13.2s +04d12m13s 4.6
-  """
-
-const ophiuchus =
-  "Ophiuchus: Rasalhague, Kappa Oph, Yed Prior, Zeta Oph, Sabik, Cebalrai, Rasalhague\n"
-
-const serpens = """
-  Serpens: Beta Ser, Gamma Ser, Kappa Ser, Beta Ser, Delta Ser, Unukalhai, Epsilon Ser, Mu Ser
-  Serpens: Xi Ser, Eta Ser, Alya
-  """
-
-fn serpent_chart(figure_list: Str) -> Chart {
-  los_angeles = Observer { latitude: 34.12, longitude: -118.3, time: utc("2027-07-15T05:00:00Z") }
-  chart_of(los_angeles, serpent_stars, figure_list)
-}
+// Which figure a name is nearest to.
 
 test "Serpens isn't named inside Ophiuchus" {
   drawn = serpent_chart(ophiuchus + serpens)
@@ -168,7 +287,7 @@ test "Serpens isn't named inside Ophiuchus" {
 
 test "Serpens is named by one of its parts, even with nothing between them" {
   drawn = serpent_chart(serpens)
-  name = labels.for_chart(drawn).last() else panic("it's lettered")
+  name = for_chart(drawn).last() else panic("it's lettered")
   expect name.text == "Serpens" and gap_to_figure(letters_of(name), drawn.outlines[0]) < 300.0
 }
 
@@ -193,34 +312,6 @@ test "with the samples, each figure is the nearest to its name, at any site and 
 ) {
   drawn = sample_chart_with_planets(observer_at(latitude, longitude, second))
   expect misread_figures(drawn) == []
-}
-
-table FigureName | text: Str {
-  leo            | "Leo"
-  cygnus         | "Cygnus"
-  corona         | "Corona Borealis"
-  orion          | "Орион"
-}
-
-// A star in a patch of sky that's 36° across. There are few of them, so figures often share some.
-type Step = Int where 0 <= it <= 6
-data Node { across: Step, down: Step }
-
-fn Node.name(self) -> Text { "Star {@across} {@down}" }
-
-fn tangle(lines: [(FigureName, Node, Node)]) -> Chart {
-  var star_list = ""
-  for across in 0..=6 {
-    for down in 0..=6 {
-      minutes = 24 * across
-      right_ascension = "0{minutes / 60}h{(minutes % 60).zero_pad(2)}m00.0s"
-      declination = "+{(6 * down + 1).zero_pad(2)}d00m00s"
-      star_list.add("{Node { across, down }.name()} {right_ascension} {declination} 5.0\n")
-    }
-  }
-
-  strokes = lines.map(((figure, start, end)) => "{figure.text}: {start.name()}, {end.name()}")
-  chart_of(london("2027-01-07T18:00:00Z"), star_list, strokes.join("\n"))
 }
 
 test "in any tangle of figures, each is the nearest to its name" (
@@ -270,7 +361,7 @@ test "a figure in two parts is named by the smaller, if the larger has no place"
   }
 
   (drawn, path) = each((plain, long_path), (covered, short_path))
-  name = labels.for_chart(drawn).last() else panic("it's lettered")
+  name = for_chart(drawn).last() else panic("it's lettered")
   expect name.text == "Leo"
   expect gap_to_figure(letters_of(name), Outline { name: "Leo", paths: [path] }) < 300.0
 }

@@ -3,6 +3,7 @@ import ./checks { body_names_of, expect_all_lettering_clear, expect_each_body_na
 import ./helpers { PlanetSecond, london, observer_at, utc }
 import ./labels { for_chart }
 import ./magnitudes { Magnitude }
+import ./names
 import ./page { dot_round, mark_round }
 import ./reader { Circle, bodies_on, has_names, least, misread_dots, rounding }
 import ./skies {
@@ -102,7 +103,7 @@ fn is_hemmed_in(name: Label, earlier: [Label], drawn: Chart) -> Bool {
   })
 }
 
-fn name_on(take page: Page, mark: Mark) -> Label { labels.name_bodies([mark], edit page)[0] }
+fn name_on(take page: Page, mark: Mark) -> Label { names.for_bodies([mark], edit page)[0] }
 
 // Where the name goes.
 
@@ -160,9 +161,9 @@ test "a name goes to a further gap in the stars, if a body is in the way to the 
   // There's a gap in the west, beyond the brighter planet, and a further one in the east.
   drawn.dots.retain(dot => dot.center.x.abs() < max(5100, 12 * dot.center.y.abs()))
 
-  names = for_chart(drawn).filter(label => label.style is :body_name)
-  expect names[0].text == "Uranus" and names[0].x > 5000
-  expect names[1].text == "Neptune" and names[1].x < -5000
+  placed = body_names_of(drawn)
+  expect placed[0].text == "Uranus" and placed[0].x > 5000
+  expect placed[1].text == "Neptune" and placed[1].x < -5000
   expect pointers_on(drawn).flat_map(((_, touched)) => touched) == []
 }
 
@@ -207,10 +208,10 @@ test "a pointer goes around the names of the bodies beside its own" {
 test "a pointer that's hemmed in crosses a name, and not a body" {
   observer = Observer { latitude: 39.74, longitude: 21.02, time: utc("1997-12-28T17:00:00Z") }
   drawn = sample_chart_with_planets(observer)
-  names = body_names_of(drawn)
-  uranus = names.first_where(name => name.text == "Uranus")?.pointer else panic("it has a pointer")
+  placed = body_names_of(drawn)
+  uranus = placed.first_where(name => name.text == "Uranus")?.pointer else panic("it has a pointer")
   expect touched_by(uranus, drawn.marks.filter(mark => mark.body is not :uranus)) == 0
-  expect names.any(name => name.text == "Mars" and uranus.crosses(name.area()))
+  expect placed.any(name => name.text == "Mars" and uranus.crosses(name.area()))
   expect_no_pointer_through_lettering(drawn)
 }
 
