@@ -4,8 +4,8 @@ import ./checks {
 }
 import ./disc
 import ./helpers { PlanetSecond, january_evening, london, north_pole, observer_at, utc }
-import ./labels { for_chart }
 import ./layout { Area, Layout }
+import ./lettering { for_chart }
 import ./magnitudes { Magnitude }
 import ./page { mark_round }
 import ./skies {
@@ -13,7 +13,7 @@ import ./skies {
 }
 import ./sky
 
-fn lettering(latitude: sky.Latitude, longitude: sky.Longitude, faintest: Magnitude?) -> List<Text> {
+fn printed(latitude: sky.Latitude, longitude: sky.Longitude, faintest: Magnitude?) -> List<Text> {
   drawn = chart_of(january_evening(latitude, longitude), faintest: faintest)
   for_chart(drawn).map(label => "{label.x},{label.y} {label.text}")
 }
@@ -63,7 +63,7 @@ const widest = "n".repeat(142) + "i"
 // What the caption says, and its usual place.
 
 test "an empty sky has its cardinal points and a caption" {
-  expect lettering(51.48, -0.1, none) == [
+  expect printed(51.48, -0.1, none) == [
     "0,-9400 N",
     "-9400,0 E",
     "0,9400 S",
@@ -74,7 +74,7 @@ test "an empty sky has its cardinal points and a caption" {
 }
 
 test "a southern chart has its caption in the south, with any faintest magnitude" {
-  expect lettering(-30.0, 150.0, 4.5)[4..]
+  expect printed(-30.0, 150.0, 4.5)[4..]
     == ["0,8440 2027-01-07 21:00:00 UTC", "0,8760 30°S 150°E, to magnitude 4.5"]
 }
 

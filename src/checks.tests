@@ -2,8 +2,9 @@
 import ./chart { Chart }
 import ./conditions
 import ./disc
-import ./labels { Label, for_chart }
+import ./labels { Label }
 import ./layout { Area, Line }
+import ./lettering { for_chart }
 import ./marks { Mark }
 import ./wording { site_text, time_text }
 

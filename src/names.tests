@@ -5,7 +5,8 @@ import ./checks {
 }
 import ./disc
 import ./helpers { PlanetSecond, january_evening, london, observer_at, utc }
-import ./labels { Label, for_chart }
+import ./labels { Label }
+import ./lettering { for_chart }
 import ./reader {
   Circle, bright_stars_on, gap_to_figure, has_names, letters_of, misread_dots, misread_figures,
 }

@@ -1,7 +1,7 @@
 import ./chart { Chart }
 import ./checks { body_names_of, expect_all_lettering_clear, expect_each_body_named, overlap, spot }
 import ./helpers { PlanetSecond, london, observer_at, utc }
-import ./labels { for_chart }
+import ./lettering { for_chart }
 import ./magnitudes { Magnitude }
 import ./names
 import ./page { dot_round, mark_round }

@@ -4,6 +4,7 @@ import ./arial
 import ./chart { Chart, Outline }
 import ./disc { Point }
 import ./labels { Label }
+import ./lettering
 
 pub data LetterBox { left: F64, right: F64, top: F64, bottom: F64 }
 
@@ -84,7 +85,7 @@ pub fn gap_to_figure(letters: LetterBox, figure: Outline) -> F64 {
 // Each name with no pointer that's nearer to another body or bright star than to its own.
 pub fn misread_dots(drawn: Chart) -> List<Text> {
   rounds = bodies_on(drawn) + bright_stars_on(drawn)
-  labels.for_chart(drawn).filter_map(name => {
+  lettering.for_chart(drawn).filter_map(name => {
     if name.style is not :star_name | :body_name or name.pointer is not none { return none }
     letters = letters_of(name)
     own = rounds.first_where(round => round.name == name.text) else panic("it's drawn")
@@ -95,7 +96,7 @@ pub fn misread_dots(drawn: Chart) -> List<Text> {
 
 // Each figure's name that's nearer to another figure's lines than to its own.
 pub fn misread_figures(drawn: Chart) -> List<Text> {
-  labels.for_chart(drawn).filter_map(name => {
+  lettering.for_chart(drawn).filter_map(name => {
     if name.style is not :figure_name { return none }
     letters = letters_of(name)
     own = drawn.outlines.first_where(figure => figure.name == name.text) else panic("it's drawn")
@@ -107,6 +108,6 @@ pub fn misread_figures(drawn: Chart) -> List<Text> {
 }
 
 pub fn has_names(drawn: Chart, names: [Str]) -> Bool {
-  printed = labels.for_chart(drawn)
+  printed = lettering.for_chart(drawn)
   names.all(name => printed.count(label => label.text == name) == 1)
 }

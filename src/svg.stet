@@ -12,6 +12,7 @@ import ./disc { Point, radius }
 import ./font
 import ./labels { Label, Style }
 import ./layout { Line }
+import ./lettering
 import ./marks { Mark }
 import ./moon { Phase }
 import ./pointers
@@ -49,12 +50,12 @@ fn layers(chart: Chart) -> Html {
   // The bodies are at the bottom, and the stars and lines on top.
   claim result.text().bytes.starts_with(bodies_markup(chart).text().bytes)
   claim result.text().bytes.ends_with(sky_markup(chart).text().bytes)
-  claim result.text().bytes.contains(labels_markup(labels.for_chart(chart)).text().bytes)
+  claim result.text().bytes.contains(labels_markup(lettering.for_chart(chart)).text().bytes)
 
   """
     {bodies_markup(chart)}{guides()}
     <g id="labels" font-family="Helvetica, Arial, sans-serif" text-anchor="middle">
-    {labels_markup(labels.for_chart(chart))}</g>
+    {labels_markup(lettering.for_chart(chart))}</g>
     {sky_markup(chart)}
     """
 }
@@ -110,11 +111,11 @@ table ink(style: Style) -> Str {
   :star_name         => "#444444"
 }
 
-fn labels_markup(lettering: [Label]) -> Html {
-  claim result.text().bytes == lettering.flat_map(label => label_markup(label).text().bytes)
+fn labels_markup(placed: [Label]) -> Html {
+  claim result.text().bytes == placed.flat_map(label => label_markup(label).text().bytes)
 
   var elements: Html = ""
-  for label in lettering { elements.add(label_markup(label)) }
+  for label in placed { elements.add(label_markup(label)) }
   elements
 }
 
