@@ -3,8 +3,9 @@ import ./checks {
   expect_no_overlaps, expect_whole_caption_inside_rim, is_struck, overlap,
 }
 import ./disc
+import ./geometry { Area }
 import ./helpers { PlanetSecond, january_evening, london, north_pole, observer_at, utc }
-import ./layout { Area, Layout }
+import ./layout { Layout }
 import ./lettering { for_chart }
 import ./magnitudes { Magnitude }
 import ./page { mark_round }

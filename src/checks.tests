@@ -2,8 +2,8 @@
 import ./chart { Chart }
 import ./conditions
 import ./disc
+import ./geometry { Area, Line }
 import ./labels { Label }
-import ./layout { Area, Line }
 import ./lettering { for_chart }
 import ./marks { Mark }
 import ./wording { site_text, time_text }

@@ -1,6 +1,6 @@
 // One piece of lettering, such as a name or a line of the caption, and the room that it takes.
 import ./font { Extent }
-import ./layout { Area, Line }
+import ./geometry { Area, Line }
 import ./nearness { Letters }
 
 pub table Style | font_size: Int {

@@ -1,11 +1,12 @@
 // Names the bodies, stars and figures, each where a reader won't take it for another's. Each name
 // is added to the page, so that later ones keep clear of it.
 import ./chart { Dot, Outline }
+import ./geometry { Area, Round }
 import ./labels { Label }
-import ./layout { Area, Ink }
+import ./layout { Ink }
 import ./magnitudes { Magnitude }
 import ./marks { Mark }
-import ./nearness { Letters, Round }
+import ./nearness { Letters }
 import ./page { Page, dot_round, mark_round }
 import ./places
 import ./pointers

@@ -1,17 +1,6 @@
 // Measures how near a name is to the things on a chart, since a reader takes it for the nearest's.
 import ./disc { Point }
-import ./layout { Area, Line }
-
-// A dot, a ring or a disc.
-pub data Round { center: Point, radius: F64 }
-
-// The square around it.
-pub fn Round.area(self) -> Area {
-  Area { x: @center.x, y: @center.y, half_width: whole(@radius), half_height: whole(@radius) }
-}
-
-// From the area to its edge. It's negative if they overlap.
-fn Round.gap_to(self, area: Area) -> F64 { area.distance_to(@center.x, @center.y) - @radius }
+import ./geometry { Area, Line, Round, Tiling, rounded_up }
 
 // A step is one of the short, straight pieces that a figure's lines are drawn in.
 type Shape = round(Round) | step(Point, Point)
@@ -19,7 +8,7 @@ type Shape = round(Round) | step(Point, Point)
 fn Shape.gap_to(self, area: Area) -> F64 {
   match self {
     :round(round) => round.gap_to(area)
-    :step(start, end) => Line { x1: start.x, y1: start.y, x2: end.x, y2: end.y }.gap_to(area)
+    :step(start, end) => Line.between(start, end).gap_to(area)
   }
 }
 
@@ -42,12 +31,11 @@ pub fn Letters.moved(self, across: Int, down: Int) -> Letters {
   Letters { least: @least.moved(across, down), most: @most.moved(across, down) }
 }
 
-// Shapes are kept by the square of the disc that they're in, so a search only tries those nearby.
-const square_size = 500
-const squares_across = 2 * disc.radius / square_size + 1
+// Shapes are kept by the cell that they're in, so a search only tries those nearby.
+const tiling = Tiling { cell_size: 500 }
 
 pub type Shapes {
-  squares: List<List<Shape>>,
+  cells: List<List<Shape>>,
 
   // No shape reaches further than this, across or down, from the point that it's kept by.
   reach: Int = 0,
@@ -60,7 +48,7 @@ pub type Shapes {
 const recent_count = 32
 
 pub fn Shapes.new() -> Shapes {
-  Shapes { squares: List.filled(squares_across * squares_across, List<Shape>()) }
+  Shapes { cells: List.filled(tiling.cell_count(), List<Shape>()) }
 }
 
 pub fn Shapes.add_round(edit self, round: Round) { @add(:round(round)) }
@@ -68,12 +56,12 @@ pub fn Shapes.add_lines(edit self, paths: [List<Point>]) { each_step(paths, step
 
 fn Shapes.add(edit self, shape: Shape) {
   (point, reach) = match shape {
-    :round(round) => (round.center, whole(round.radius))
+    :round(round) => (round.center, rounded_up(round.radius))
     :step(start, end) => (start, max((end.x - start.x).abs(), (end.y - start.y).abs()))
   }
 
   @reach = max(@reach, reach)
-  @squares[square_at(point.y) * squares_across + square_at(point.x)].push(shape)
+  @cells[tiling.index(tiling.cell_at(point.y), tiling.cell_at(point.x))].push(shape)
 }
 
 // Whether any other line could be nearer to the letters than a figure's own. That takes the least
@@ -134,11 +122,11 @@ fn Shapes.has_nearer(edit self, area: Area, gap: F64, is_own: fn(Shape) -> Bool)
 
 fn Shapes.nearest_within(self, area: Area, gap: F64, is_own: fn(Shape) -> Bool) -> Shape? {
   var nearest: Shape? = none, least_gap = gap
-  across = area.half_width + whole(gap) + @reach
-  down = area.half_height + whole(gap) + @reach
-  for row in square_at(area.y - down)..=square_at(area.y + down) {
-    for column in square_at(area.x - across)..=square_at(area.x + across) {
-      for shape in @squares[row * squares_across + column] {
+  across = area.half_width + rounded_up(gap) + @reach
+  down = area.half_height + rounded_up(gap) + @reach
+  for row in tiling.cell_at(area.y - down)..=tiling.cell_at(area.y + down) {
+    for column in tiling.cell_at(area.x - across)..=tiling.cell_at(area.x + across) {
+      for shape in @cells[tiling.index(row, column)] {
         shape_gap = shape.gap_to(area)
         if shape_gap < least_gap and not is_own(shape) {
           nearest = shape
@@ -149,11 +137,4 @@ fn Shapes.nearest_within(self, area: Area, gap: F64, is_own: fn(Shape) -> Bool) 
   }
 
   nearest
-}
-
-fn whole(length: F64) -> Int { length.ceil().to_int() else panic("a length is finite") }
-
-// A search may reach past the edge of the disc, where there's nothing to find.
-fn square_at(coordinate: Int) -> Int {
-  (coordinate.clamp(-disc.radius, disc.radius) + disc.radius) / square_size
 }

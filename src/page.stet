@@ -1,10 +1,11 @@
 // What has been printed on a chart so far, which the next piece of lettering has to fit around.
 import ./chart { Chart, Dot }
+import ./geometry { Area, Round }
 import ./labels { Label }
-import ./layout { Area, Ink, Layout }
+import ./layout { Ink, Layout }
 import ./magnitudes { Magnitude }
 import ./marks { Mark }
-import ./nearness { Round, Shapes }
+import ./nearness { Shapes }
 
 // Lettering may be printed under fainter dots than this, or a deep chart would have no room for it.
 const faintest_avoided: Magnitude = 4.5

@@ -1,8 +1,8 @@
 // The places that a name tries, by its dot or its figure, from the best.
 import ./chart { Outline }
 import ./disc { Point }
-import ./layout { Area }
-import ./nearness { Round }
+import ./geometry { Area, Round }
+import ./layout
 import ./parts
 
 // In eighths of the way out: to the right and the left of the dot, then below and above, and then

@@ -1,7 +1,8 @@
 // A body's name that has no place beside it is printed further off, and joined to it by a pointer.
 import ./disc { Point }
+import ./geometry { Area, Line }
 import ./labels { Label }
-import ./layout { Area, Ink, Line }
+import ./layout { Ink }
 import ./marks { Mark }
 import ./page { Page }
 

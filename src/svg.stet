@@ -10,8 +10,8 @@ import ./coordinates
 import ./diameter { Diameter }
 import ./disc { Point, radius }
 import ./font
+import ./geometry { Line }
 import ./labels { Label, Style }
-import ./layout { Line }
 import ./lettering
 import ./marks { Mark }
 import ./moon { Phase }
