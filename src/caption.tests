@@ -134,7 +134,7 @@ test "the caption goes as far as it has to, from either usual place" {
 test "the caption moves off the midnight Sun, even if it has no clear place" {
   observer = Observer { latitude: 78.2, longitude: 15.6, time: utc("2027-06-21T23:00:00Z") }
   drawn = each(sample_chart_with_planets(observer), crowded(sample_chart_with_planets(observer)))
-  expect usual_lines(drawn).any(line => overlap(line.area(), mark_round(drawn.marks[0]).area()))
+  expect usual_lines(drawn).any(line => overlap(line.area(), mark_round(drawn.marks[0]).square()))
   expect_whole_caption_inside_rim(drawn)
   expect_lettering_clear_of_bodies(drawn)
 }
@@ -222,7 +222,7 @@ test "a long title is inside the rim and off the cardinal letters, even with no 
 test "a title that the bodies leave no place for is printed over them, and they're still named" {
   observer = Observer { latitude: 0.0, longitude: 0.0, time: utc("2027-04-02T12:00:00Z") }
   drawn = titled(sample_chart_with_planets(observer), widest)
-  expect drawn.marks.any(mark => overlap(mark_round(mark).area(), caption_of(drawn)[0].area()))
+  expect drawn.marks.any(mark => overlap(mark_round(mark).square(), caption_of(drawn)[0].area()))
   expect_whole_caption_inside_rim(drawn)
   expect_no_overlaps(for_chart(drawn))
   expect_each_body_named(drawn)

@@ -45,31 +45,43 @@ pub fn Line.distance_to(self, x: Int, y: Int) -> F64 {
   F64(((x - @x1) * down - (y - @y1) * across).abs()) / length(across, down)
 }
 
-// This is 0 if the line crosses the area. Otherwise they're nearest at an end or at a corner.
-pub fn Line.gap_to(self, area: Area) -> F64 {
-  if @crosses(area) { return 0.0 }
-  var gap = min(area.distance_to(@x1, @y1), area.distance_to(@x2, @y2))
-  for x in [area.x - area.half_width, area.x + area.half_width] {
-    for y in [area.y - area.half_height, area.y + area.half_height] {
-      gap = min(gap, @distance_to(x, y))
+pub trait Shape {
+  // A square that the shape is inside.
+  square(self) -> Area
+
+  // From the area to the shape's nearest point.
+  gap_to(self, area: Area) -> F64
+}
+
+pub Line is Shape {
+  fn square(self) -> Area {
+    reach = max((@x2 - @x1).abs(), (@y2 - @y1).abs())
+    Area { x: @x1, y: @y1, half_width: reach, half_height: reach }
+  }
+
+  // This is 0 if the line crosses the area. Otherwise they're nearest at an end or at a corner.
+  fn gap_to(self, area: Area) -> F64 {
+    if @crosses(area) { return 0.0 }
+    var gap = min(area.distance_to(@x1, @y1), area.distance_to(@x2, @y2))
+    for x in [area.x - area.half_width, area.x + area.half_width] {
+      for y in [area.y - area.half_height, area.y + area.half_height] {
+        gap = min(gap, @distance_to(x, y))
+      }
     }
-  }
 
-  gap
-}
-
-// The square around it.
-pub fn Round.area(self) -> Area {
-  Area {
-    x: @center.x,
-    y: @center.y,
-    half_width: rounded_up(@radius),
-    half_height: rounded_up(@radius),
+    gap
   }
 }
 
-// From the area to its edge. It's negative if they overlap.
-pub fn Round.gap_to(self, area: Area) -> F64 { area.distance_to(@center.x, @center.y) - @radius }
+pub Round is Shape {
+  fn square(self) -> Area {
+    reach = rounded_up(@radius)
+    Area { x: @center.x, y: @center.y, half_width: reach, half_height: reach }
+  }
+
+  // This is to its edge, and is negative if they overlap.
+  fn gap_to(self, area: Area) -> F64 { area.distance_to(@center.x, @center.y) - @radius }
+}
 
 fn length(across: Int, down: Int) -> F64 { F64(across * across + down * down).sqrt() }
 

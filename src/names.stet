@@ -6,7 +6,7 @@ import ./labels { Label }
 import ./layout { Ink }
 import ./magnitudes { Magnitude }
 import ./marks { Mark }
-import ./nearness { Letters }
+import ./nearness { Letters, has_nearer_line, has_nearer_round }
 import ./page { Page, dot_round, mark_round }
 import ./places
 import ./pointers
@@ -79,15 +79,15 @@ fn place_body_name(mark: Mark, others: [Mark], edit page: Page, may_cover: Ink) 
 fn place_beside(name: Label, dot: Round, edit page: Page, may_cover: Ink) -> Label? {
   claim if result is some(placed) { placed.style == name.style and placed.text == name.text }
 
-  usual = page.clear_among(places.beside(dot.area(), name.area(), places.usual_sides), may_cover)
-  if first_place(name, usual, letters => page.rounds.has_nearer_round(dot, letters))
+  usual = page.clear_among(places.beside(dot.square(), name.area(), places.usual_sides), may_cover)
+  if first_place(name, usual, letters => has_nearer_round(edit page.rounds, dot, letters))
       is some(placed) {
     return placed
   }
 
   snug = Label { ..name, room: :snug }
-  around = page.clear_among(places.beside(dot.area(), snug.area(), places.all_sides), may_cover)
-  first_place(snug, around, letters => page.rounds.has_nearer_round(dot, letters))
+  around = page.clear_among(places.beside(dot.square(), snug.area(), places.all_sides), may_cover)
+  first_place(snug, around, letters => has_nearer_round(edit page.rounds, dot, letters))
 }
 
 fn place_figure_name(outline: Outline, edit page: Page) -> Label? {
@@ -95,7 +95,7 @@ fn place_figure_name(outline: Outline, edit page: Page) -> Label? {
 
   name = Label { text: outline.name, style: :figure_name, x: 0, y: 0 }
   clear = page.clear_among(places.by_figure(outline, name.area()), :nothing)
-  first_place(name, clear, letters => page.lines.has_nearer_line(outline.paths, letters))
+  first_place(name, clear, letters => has_nearer_line(edit page.steps, outline.paths, letters))
 }
 
 // Moves a name to the first of these clear places where it won't be taken for another's.

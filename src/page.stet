@@ -1,11 +1,12 @@
 // What has been printed on a chart so far, which the next piece of lettering has to fit around.
 import ./chart { Chart, Dot }
-import ./geometry { Area, Round }
+import ./geometry { Area, Line, Round }
 import ./labels { Label }
 import ./layout { Ink, Layout }
 import ./magnitudes { Magnitude }
 import ./marks { Mark }
-import ./nearness { Shapes }
+import ./nearness
+import ./shapes { Shapes }
 
 // Lettering may be printed under fainter dots than this, or a deep chart would have no room for it.
 const faintest_avoided: Magnitude = 4.5
@@ -14,10 +15,10 @@ pub data Page {
   layout: Layout = Layout.new(),
 
   // A star's or a body's name could be taken for that of any of these.
-  rounds: Shapes = Shapes.new(),
+  rounds: Shapes<Round> = Shapes.new(),
 
   // A figure's name could be taken for that of any of these.
-  lines: Shapes = Shapes.new(),
+  steps: Shapes<Line> = Shapes.new(),
 
   // A pointer goes around these if it can. It may cross a cardinal letter.
   caption_and_names: List<Area> = [],
@@ -33,15 +34,15 @@ pub fn Page.new(chart: Chart) -> Page {
 
   for outline in chart.outlines {
     for path in outline.paths { page.layout.ink_path(path, :stars_and_lines) }
-    page.lines.add_lines(outline.paths)
+    nearness.each_step(outline.paths, step => page.steps.add(step))
   }
 
   page
 }
 
 fn Page.add_round(edit self, round: Round, ink: Ink) {
-  @layout.ink(round.area(), ink)
-  @rounds.add_round(round)
+  @layout.ink(round.square(), ink)
+  @rounds.add(round)
 }
 
 pub fn Page.add(edit self, label: Label) {

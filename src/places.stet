@@ -74,7 +74,7 @@ fn along(points: [Point], name: Area) -> List<Area> {
   var places = List<Area>()
   for i in 0..points.size by points.size.ceil_div(points_tried) {
     spot = Round { center: points[i], radius: F64(layout.cell_size) }
-    places.append(beside(spot.area(), name, usual_sides))
+    places.append(beside(spot.square(), name, usual_sides))
   }
 
   places

@@ -86,8 +86,8 @@ fn is_hemmed_in(name: Label, earlier: [Label], drawn: Chart) -> Bool {
   cardinals = for_chart(drawn).filter(label => label.style is :cardinal)
   var page = Page {}
   for label in cardinals + earlier { page.add(label) }
-  for body in drawn.marks { page.layout.ink(mark_round(body).area(), :bodies) }
-  for dot in drawn.dots { page.layout.ink(dot_round(dot).area(), :stars_and_lines) }
+  for body in drawn.marks { page.layout.ink(mark_round(body).square(), :bodies) }
+  for dot in drawn.dots { page.layout.ink(dot_round(dot).square(), :stars_and_lines) }
   for path in drawn.outlines.flat_map(outline => outline.paths) {
     page.layout.ink_path(path, :stars_and_lines)
   }
