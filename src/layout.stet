@@ -47,15 +47,16 @@ pub fn Layout.ink_line(edit self, line: Line, ink: Ink) {
 
 // Whether the area is inside the rim, and has no ink in it that's harder than `may_cover`.
 pub fn Layout.is_clear(self, area: Area, may_cover: Ink = :nothing) -> Bool {
-  far_x = area.x.abs() + area.half_width
-  far_y = area.y.abs() + area.half_height
-  if F64(far_x).hypot(F64(far_y)) > F64(usable_radius) { return false }
+  far_x = F64(area.x.abs() + area.half_width)
+  far_y = F64(area.y.abs() + area.half_height)
+  if far_x * far_x + far_y * far_y > F64(usable_radius * usable_radius) { return false }
+  left = tiling.cell_at(area.x - area.half_width)
+  right = tiling.cell_at(area.x + area.half_width)
   for row in tiling.cell_at(area.y - area.half_height)..=tiling.cell_at(area.y + area.half_height) {
-    for column in tiling.cell_at(area.x - area.half_width)..=tiling.cell_at(
-      area.x + area.half_width
-    ) {
-      if Int(@cells[tiling.index(row, column)]) > Int(may_cover) { return false }
-    }
+    cells = @cells[tiling.index(row, left)..=tiling.index(row, right)]
+
+    // Counting is quicker than `any` here, since it goes through many cells at a time.
+    if cells.count(ink => Int(ink) > Int(may_cover)) > 0 { return false }
   }
 
   true
