@@ -8,16 +8,16 @@ import ./magnitudes { Magnitude }
 import ./orbits { Orbit, Position }
 import ./sky { Direction, Observer, Sky }
 
-pub table Body | title: Str | orbit: Orbit? {
-  sun          | "Sun"      | none
-  moon         | "Moon"     | none
-  mercury      | "Mercury"  | Orbit.mercury
-  venus        | "Venus"    | Orbit.venus
-  mars         | "Mars"     | Orbit.mars
-  jupiter      | "Jupiter"  | Orbit.jupiter
-  saturn       | "Saturn"   | Orbit.saturn
-  uranus       | "Uranus"   | Orbit.uranus
-  neptune      | "Neptune"  | Orbit.neptune
+pub table Body | english_name: Str | orbit: Orbit? {
+  sun          | "Sun"             | none
+  moon         | "Moon"            | none
+  mercury      | "Mercury"         | Orbit.mercury
+  venus        | "Venus"           | Orbit.venus
+  mars         | "Mars"            | Orbit.mars
+  jupiter      | "Jupiter"         | Orbit.jupiter
+  saturn       | "Saturn"          | Orbit.saturn
+  uranus       | "Uranus"          | Orbit.uranus
+  neptune      | "Neptune"         | Orbit.neptune
 }
 
 const earth_radius = 6371.0 / orbits.kilometers_per_au

@@ -27,7 +27,7 @@ pub fn parse(contents: [u8], has_planets: Bool = false) -> Catalog {
 
   claim if succeeds and has_planets {
     every star in result.stars {
-      every body: Body { star.name != body.title }
+      every body: Body { star.name != body.english_name }
     }
   }
 
@@ -50,7 +50,7 @@ pub fn parse(contents: [u8], has_planets: Bool = false) -> Catalog {
   Catalog { stars, index_by_name }
 }
 
-fn is_a_body(name: Str) -> Bool { Body.all.any(body => body.title == name) }
+fn is_a_body(name: Str) -> Bool { Body.all.any(body => body.english_name == name) }
 
 // Finds a star by its name, with the list's own capitals: a Cen and A Cen are different stars.
 pub fn Catalog.find(self, name: Str) -> read Star? {

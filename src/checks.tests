@@ -101,7 +101,7 @@ pub fn expect_whole_caption_inside_rim(drawn: Chart) {
 // A name is inside the rim, and is either beside its body or joined to it by a pointer.
 pub fn expect_each_body_named(drawn: Chart) {
   names = body_names_of(drawn)
-  expect names.map(name => name.text) == drawn.marks.map(mark => "{mark.body.title}")
+  expect names.map(name => name.text) == drawn.marks.map(mark => "{mark.body.english_name}")
   for i, mark in drawn.marks {
     area = names[i].area()
     expect is_inside_rim(area)

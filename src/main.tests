@@ -215,8 +215,8 @@ test "--planets adds the bodies that are up and bright enough, and keeps the sta
   with_tool(() => {
     plain = "stars figures --lat 51.48 --lon -0.1 --time 2027-03-14T21:00:00Z --faintest 4"
     page = run_command("{plain} --planets").stdout
-    titles = page.lines().filter_map(line => line.strip_prefix("<g><title>"))
-    expect titles.map(title => title.cut(':').0) == ["Moon", "Jupiter", "Mars"]
+    tooltips = page.lines().filter_map(line => line.strip_prefix("<g><title>"))
+    expect tooltips.map(tooltip => tooltip.cut(':').0) == ["Moon", "Jupiter", "Mars"]
     stars_and_lines = page.cut_text(`<g id="figures"`).1 else panic("there's a chart")
     expect run_command(plain).stdout.ends_with(stars_and_lines)
     expect not run_command(plain).stdout.contains("Moon")
@@ -278,12 +278,11 @@ fn caption_in(page: Str) -> List<Text> {
   })
 }
 
-fn all_but_caption_and_title(page: Str) -> List<Str> {
+fn all_but_caption_and_tab(page: Str) -> List<Str> {
   page.lines().filter(line => not line.starts_with("<title>") and not line.contains(`size="230"`))
 }
 
-test "--title begins the caption and the page's own title, and changes nothing else"
-    with scenarios {
+test "--title begins the caption and the tab's text, and changes nothing else" with scenarios {
   with_tool(() => {
     write_file("stars", twins)
     write_file("figures", "Gemini: Castor, Pollux\n")
@@ -292,8 +291,7 @@ test "--title begins the caption and the page's own title, and changes nothing e
       == "<title>Year 5 star night: The sky from 34.12°N 118.3°W at 2027-03-15 04:00:00 UTC</title>"
     expect caption_in(page)
       == ["0,-8678 Year 5 star night", "0,-8358 2027-03-15 04:00:00 UTC", "0,-8038 34.12°N 118.3°W"]
-    expect all_but_caption_and_title(page)
-      == all_but_caption_and_title(run_command(los_angeles).stdout)
+    expect all_but_caption_and_tab(page) == all_but_caption_and_tab(run_command(los_angeles).stdout)
   })
 }
 
@@ -321,7 +319,7 @@ test "with --title and --planets, the caption has four lines" with scenarios {
       "0,-8038 51.48°N 0.1°W, to magnitude 4.0",
       "0,-7718 Night, Moon 41% waxing",
     ]
-    expect all_but_caption_and_title(page) == all_but_caption_and_title(run_command(plain).stdout)
+    expect all_but_caption_and_tab(page) == all_but_caption_and_tab(run_command(plain).stdout)
   })
 }
 

@@ -1,20 +1,20 @@
 import ./helpers { before_moonrise, eclipse, march_evening }
 
-fn titles(observer: Observer, faintest: Magnitude?) -> List<Text> {
-  in_view(observer, faintest).map(mark => "{mark.body.title}")
+fn names(observer: Observer, faintest: Magnitude?) -> List<Text> {
+  in_view(observer, faintest).map(mark => "{mark.body.english_name}")
 }
 
 test "the bodies that are up are marked, from the largest" {
-  expect titles(march_evening(), none) == ["Moon", "Jupiter", "Mars", "Uranus"]
-  expect titles(eclipse(), none)[..3] == ["Sun", "Moon", "Venus"]
-  expect not titles(before_moonrise(), none).has("Moon")
+  expect names(march_evening(), none) == ["Moon", "Jupiter", "Mars", "Uranus"]
+  expect names(eclipse(), none)[..3] == ["Sun", "Moon", "Venus"]
+  expect not names(before_moonrise(), none).has("Moon")
 }
 
 test "the faintest magnitude is included, and never leaves out the Sun or the Moon" {
-  expect titles(march_evening(), 4.0) == ["Moon", "Jupiter", "Mars"]
-  expect titles(march_evening(), -2.5) == ["Moon", "Jupiter"]
-  expect titles(march_evening(), -2.6) == ["Moon"]
-  expect titles(eclipse(), -30.0) == ["Sun", "Moon"]
+  expect names(march_evening(), 4.0) == ["Moon", "Jupiter", "Mars"]
+  expect names(march_evening(), -2.5) == ["Moon", "Jupiter"]
+  expect names(march_evening(), -2.6) == ["Moon"]
+  expect names(eclipse(), -30.0) == ["Sun", "Moon"]
 }
 
 test "a planet is marked just as a star of its magnitude would be" {

@@ -17,7 +17,7 @@ const faintest_named: Magnitude = 1.5
 pub spec fn are_names_of(names: [Label], drawn: [Mark]) -> Bool {
   opaque
   names.size == drawn.size and every i, name in names {
-    name.style is :body_name and name.text == drawn[i].body.title
+    name.style is :body_name and name.text == drawn[i].body.english_name
   }
 }
 
@@ -68,9 +68,11 @@ pub fn for_figures(outlines: [Outline], edit page: Page) -> List<Label> {
 
 // Beside the body if a place there will do, and otherwise with a pointer.
 fn place_body_name(mark: Mark, others: [Mark], edit page: Page, may_cover: Ink) -> Label? {
-  claim if result is some(name) { name.style is :body_name and name.text == mark.body.title }
+  claim if result is some(name) {
+    name.style is :body_name and name.text == mark.body.english_name
+  }
 
-  name = Label { text: mark.body.title, style: :body_name, x: 0, y: 0 }
+  name = Label { text: mark.body.english_name, style: :body_name, x: 0, y: 0 }
   if place_beside(name, mark_round(mark), edit page, may_cover) is some(placed) { return placed }
   pointers.place(name, mark, others, page, may_cover)
 }

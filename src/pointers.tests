@@ -81,7 +81,7 @@ fn expect_no_pointer_through_lettering(drawn: Chart) {
 
 // Whether every way around the earlier lettering would take the name's pointer over more bodies.
 fn is_hemmed_in(name: Label, earlier: [Label], drawn: Chart) -> Bool {
-  mark = drawn.marks.first_where(own => own.body.title == name.text) else panic("it's drawn")
+  mark = drawn.marks.first_where(own => own.body.english_name == name.text) else panic("it's drawn")
   others = drawn.marks.filter(other => other.body != mark.body)
   cardinals = for_chart(drawn).filter(label => label.style is :cardinal)
   var page = Page {}

@@ -39,7 +39,7 @@ pub data Circle { name: Text, center: Point, radius: F64 }
 
 pub fn bodies_on(drawn: Chart) -> List<Circle> {
   drawn.marks.map(mark => Circle {
-    name: mark.body.title,
+    name: mark.body.english_name,
     center: mark.center,
     radius: F64(mark.reach()),
   })

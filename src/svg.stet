@@ -2,7 +2,10 @@
 //
 // Centers and line ends are Points, which are inside the horizon. But ink has width, so everything
 // is also clipped to the horizon circle: a star that's just rising shows as part of a dot.
+//
+// SVG's <title> element holds the text of the browser's tab, or inside a shape its tooltip.
 import markup
+import math { tau }
 import unicode
 import ./bodies { Body }
 import ./chart { Chart, Dot, Outline }
@@ -28,7 +31,7 @@ fn page(chart: Chart, size: Diameter) -> Html {
 
   """
     <svg xmlns="http://www.w3.org/2000/svg" width="{size.text()}" height="{size.text()}" viewBox="{-radius} {-radius} {2 * radius} {2 * radius}">
-    <title>{page_title(chart)}</title>
+    <title>{tab_text(chart)}</title>
     <clipPath id="horizon"><circle r="{radius}"/></clipPath>
     <g clip-path="url(#horizon)">
     <circle r="{radius}" fill="white"/>
@@ -40,8 +43,8 @@ fn page(chart: Chart, size: Diameter) -> Html {
     """
 }
 
-// A browser shows this on its tab.
-fn page_title(chart: Chart) -> Text {
+// A browser shows this on its tab. It begins with the chart's title, if there is one.
+fn tab_text(chart: Chart) -> Text {
   own = chart.title.map(title => "{title}: ") else ""
   "{own}The sky from {wording.site_text(chart.observer)} at {wording.time_text(chart.observer.time)}"
 }
@@ -128,12 +131,9 @@ fn label_markup(label: Label) -> Html {
   baseline = label.y + size * font.baseline / 100
 
   // A viewer doesn't go by the letters, and would order a Hebrew line's words from the left.
-  element: Html = if runs_from_the_right(label.text) {
-    "<text x=\"{label.x}\" y=\"{baseline}\" font-size=\"{size}\" fill=\"{ink(label.style)}\" direction=\"rtl\">{label.text}</text>"
-  } else {
-    "<text x=\"{label.x}\" y=\"{baseline}\" font-size=\"{size}\" fill=\"{ink(label.style)}\">{label.text}</text>"
-  }
-
+  // With none, the attribute is left out.
+  direction: Str? = if runs_from_the_right(label.text) { "rtl" } else { none }
+  element: Html = "<text x=\"{label.x}\" y=\"{baseline}\" font-size=\"{size}\" fill=\"{ink(label.style)}\" direction=\"{direction}\">{label.text}</text>"
   "{element}\n{pointer_markup(label)}"
 }
 
@@ -158,8 +158,8 @@ spec fn stroke(path: [Point]) -> [u8] {
 
 spec fn outline_element(outline: Outline) -> [u8] {
   strokes = outline.paths.flat_map(path => stroke(path))
-  title = outline.name.bytes.html_escaped()
-  `<path d="`.bytes + strokes + `"><title>`.bytes + title + "</title></path>\n".bytes
+  tooltip = outline.name.bytes.html_escaped()
+  `<path d="`.bytes + strokes + `"><title>`.bytes + tooltip + "</title></path>\n".bytes
 }
 
 fn outlines_markup(outlines: [Outline]) -> Html {
@@ -210,15 +210,15 @@ fn dots_markup(dots: [Dot]) -> Html {
   elements
 }
 
-// A browser shows the title when the pointer rests on the dot.
 fn dot_markup(dot: Dot) -> Html {
   claim result.text()
     .starts_with("<circle cx=\"{dot.center.x}\" cy=\"{dot.center.y}\" r=\"{dot.radius}\"><title>")
 
-  "<circle cx=\"{dot.center.x}\" cy=\"{dot.center.y}\" r=\"{dot.radius}\"><title>{description(dot)}</title></circle>\n"
+  "<circle cx=\"{dot.center.x}\" cy=\"{dot.center.y}\" r=\"{dot.radius}\"><title>{dot_tooltip(dot)}</title></circle>\n"
 }
 
-fn description(dot: Dot) -> Text {
+// A browser shows this when the mouse rests on the dot.
+fn dot_tooltip(dot: Dot) -> Text {
   right_ascension = coordinates.right_ascension_text(dot.star.right_ascension)
   declination = coordinates.declination_text(dot.star.declination)
   "{dot.star.name}: {right_ascension} {declination}, magnitude {dot.star.magnitude}, "
@@ -259,12 +259,12 @@ fn mark_markup(mark: Mark, phase: Phase) -> Html {
     else => ""
   }
 
-  "<g><title>{mark_description(mark)}</title>\n{filled_circle(mark)}{face}\n{edge(mark)}\n</g>\n"
+  "<g><title>{mark_tooltip(mark)}</title>\n{filled_circle(mark)}{face}\n{edge(mark)}\n</g>\n"
 }
 
-fn mark_description(mark: Mark) -> Text {
+fn mark_tooltip(mark: Mark) -> Text {
   magnitude = mark.magnitude.map(own => "magnitude {own}, ") else ""
-  "{mark.body.title}: {magnitude}{direction_text(mark.direction)}"
+  "{mark.body.english_name}: {magnitude}{direction_text(mark.direction)}"
 }
 
 table fill(body: Body) -> Str {
@@ -280,16 +280,23 @@ fn filled_circle(mark: Mark) -> Html {
   "<circle cx=\"{mark.center.x}\" cy=\"{mark.center.y}\" r=\"{mark.radius}\" fill=\"{fill(mark.body)}\"/>"
 }
 
-// A planet's ring, or a disc's outline. Pointing anywhere inside it shows the title.
+// A planet's ring, or a disc's outline. The tooltip shows if the mouse is anywhere inside it.
 fn edge(mark: Mark) -> Html {
   middle = mark.reach() - marks.edge_width / 2
   "<circle cx=\"{mark.center.x}\" cy=\"{mark.center.y}\" r=\"{middle}\" fill=\"none\" stroke=\"#555555\" stroke-width=\"{marks.edge_width}\" pointer-events=\"all\"/>"
 }
 
-// Twelve dashes of a broad circle, inside the disc. They tell the Sun from a full Moon without
-// color.
+const ray_count = 12
+
+// The rays tell the Sun from a full Moon without color. They're the dashes of a broad circle, which
+// reaches from the disc's edge nearly halfway in.
 fn sun_rays(sun: Mark) -> Html {
-  "<circle cx=\"{sun.center.x}\" cy=\"{sun.center.y}\" r=\"275\" fill=\"none\" stroke=\"#f2bd1f\" stroke-width=\"170\" stroke-dasharray=\"54 90\"/>"
+  r = sun.radius.to_int(:down)
+  length = r * 17 / 36
+  middle = r - length / 2
+  spacing = geometry.rounded_up(tau * F64(middle) / F64(ray_count))
+  width = spacing * 3 / 8
+  "<circle cx=\"{sun.center.x}\" cy=\"{sun.center.y}\" r=\"{middle}\" fill=\"none\" stroke=\"#f2bd1f\" stroke-width=\"{length}\" stroke-dasharray=\"{width} {spacing - width}\"/>"
 }
 
 // The top half of the disc's edge, and back along the terminator, which is half of an ellipse. That

@@ -43,7 +43,7 @@ test "a name can't break the markup" {
   expect page.contains("<title>&lt;b&gt;&amp;\u{fffd}: ")
 }
 
-test "the page is titled with its site and time, and lettered" {
+test "the tab gives the site and time, and the page is lettered" {
   page = polar_svg("")
   expect page.contains("<title>The sky from 90°N 0°E at 2000-01-01 12:00:00 UTC</title>")
   expect page.contains(`<text x="-9400" y="187" font-size="520" fill="black">E</text>`)
@@ -110,6 +110,11 @@ test "the Moon is a gray disc, with a white crescent or a white gibbous part" {
     .contains(`d="M-360,0A360,360 0 0 1 360,0A360,180 0 0 1 -360,0Z"`)
 }
 
+test "the Sun has twelve rays, which end at the edge of its disc" {
+  expect svg_with_planets(helpers.eclipse())
+    .contains(`r="275" fill="none" stroke="#f2bd1f" stroke-width="170" stroke-dasharray="54 90"/>`)
+}
+
 test "the Moon is drawn over the Sun, and everything else over both" {
   page = svg_with_planets(helpers.eclipse())
   parts = [">Sun: ", ">Moon: ", ">Venus: ", `"guides"`, ">N<", ">Gemini</title>", ">Pollux: "]
@@ -125,7 +130,7 @@ test "a body's name is printed, with a pointer if it isn't beside the body" {
     == `<line x1="7744" y1="2574" x2="7744" y2="2400" stroke="#444444" stroke-width="10"/>`
 }
 
-test "a title is in the caption and begins the page's own, and can't break the markup" {
+test "a title is in the caption and begins the tab's text, and can't break the markup" {
   page = render(titled(chart_of(helpers.march_evening()), "</text> Q&A #2"), diameter.standard)
   escaped = "&lt;/text&gt; Q&amp;A #2"
   expect page.lines().filter(line => line.contains("#2")).join("\n") == """

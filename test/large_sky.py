@@ -82,8 +82,8 @@ def random_figure(rng, stars):
     return [rng.sample(stars, rng.randint(2, 4)) for _ in range(rng.randint(1, 3))]
 
 
-def by_title(svg, group):
-    """Returns a group's elements by the names that their titles start with."""
+def by_tooltip(svg, group):
+    """Returns a group's elements by the names that their tooltips start with."""
     elements = svg.find(f".//*[@id='{group}']")
     named = {each[0].text.split(":")[0]: each for each in elements}
     assert len(named) == len(elements), f"one of the {group} is drawn twice"
@@ -91,14 +91,14 @@ def by_title(svg, group):
 
 
 def check_clipping(svg):
-    title, clip, drawing = svg
-    assert title.tag.endswith("title") and clip.tag.endswith("clipPath")
+    tab, clip, drawing = svg
+    assert tab.tag.endswith("title") and clip.tag.endswith("clipPath")
     assert [circle.attrib for circle in clip] == [{"r": str(RADIUS)}]
     assert drawing.attrib == {"clip-path": f"url(#{clip.get('id')})"}
 
 
 def check_dots(svg, stars):
-    dots = by_title(svg, "stars")
+    dots = by_tooltip(svg, "stars")
     sizes = set()
     for star in stars:
         dot, up = dots.get(star.name), star.direction[2]
@@ -156,7 +156,7 @@ def check_between_ends(name, points, start, end):
 
 
 def check_lines(svg, figures):
-    outlines = by_title(svg, "figures")
+    outlines = by_tooltip(svg, "figures")
     for name, strokes in figures.items():
         segments = [(a.direction, b.direction) for each in strokes for a, b in zip(each, each[1:])]
         showing = [(start, end) for start, end in segments if max(start[2], end[2]) > 0]
@@ -180,7 +180,7 @@ def check_with_planets(svg, plain):
     for group in "stars", "figures":
         before, after = (each.find(f".//*[@id='{group}']") for each in (plain, svg))
         assert ElementTree.tostring(before) == ElementTree.tostring(after), group
-    bodies = by_title(svg, "bodies")
+    bodies = by_tooltip(svg, "bodies")
     names = svg.findall(".//*[@font-size='210']")
     assert bodies and [name.text for name in names] == list(bodies)
     for name in names:

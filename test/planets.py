@@ -156,14 +156,14 @@ def check_bodies(drawn, texts, positions, directions):
         assert texts.count(name) == (name in drawn), name
         if name not in drawn:
             continue
-        title, dot = drawn[name][:2]
+        tooltip, dot = drawn[name][:2]
         assert angle_between(in_sky(int(dot.get("cx")), int(dot.get("cy"))), direction) < ERROR, name
-        *magnitude, height, azimuth = map(float, re.findall(r"-?\d+\.\d", title.text))
+        *magnitude, height, azimuth = map(float, re.findall(r"-?\d+\.\d", tooltip.text))
         told = *turned(0, cosd(height), -azimuth), sind(height)
-        assert angle_between(told, direction) < ERROR + 0.07, title.text
-        assert len(magnitude) == (name not in ("Sun", "Moon")), title.text
+        assert angle_between(told, direction) < ERROR + 0.07, tooltip.text
+        assert len(magnitude) == (name not in ("Sun", "Moon")), tooltip.text
         if magnitude and (expected := older_magnitude(name, positions[name], positions["Sun"])):
-            assert abs(magnitude[0] - expected) <= 0.3, (title.text, expected)
+            assert abs(magnitude[0] - expected) <= 0.3, (tooltip.text, expected)
 
 
 def lit_fraction(moon, sun):
