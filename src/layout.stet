@@ -20,11 +20,10 @@ pub fn Layout.new() -> Layout {
 }
 
 pub fn Layout.ink(edit self, area: Area, ink: Ink) {
+  left = tiling.cell_at(area.x - area.half_width)
+  right = tiling.cell_at(area.x + area.half_width)
   for row in tiling.cell_at(area.y - area.half_height)..=tiling.cell_at(area.y + area.half_height) {
-    for column in tiling.cell_at(area.x - area.half_width)..=tiling.cell_at(
-      area.x + area.half_width
-    ) {
-      edit cell = @cells[tiling.index(row, column)]
+    for edit cell in @cells[tiling.index(row, left)..=tiling.index(row, right)] {
       cell = if Int(ink) > Int(cell) { ink } else { cell }
     }
   }
